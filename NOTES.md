@@ -1,0 +1,14 @@
+# Notes
+
+## Open questions
+- **Is a rule that no item could ever satisfy refused?** An example is "wontfix implies open" beside "wontfix implies closed". SPEC.md only refuses what would give *an item* two exclusive tags, so the rule is accepted while no item has wontfix, and each later tagging with wontfix is refused.
+- **What if a new family clashes with tags that an item already has?** SPEC.md only names taggings and implications. The family is refused in the same way, naming the item, since otherwise rule 2 would break.
+- **Which tags are "further" tags?** Every tag that some item of the result has is counted, even one that the query names or that would keep every item. Any other tag counts 0.
+
+## Rules that must always hold
+1. An item has a tag exactly as long as I attached it, or attached one that leads to it by implications.
+2. No item ever has two tags that exclude each other.
+3. A change is refused only if it would break rule 2. The refusal names an item that would have both tags, and nothing changes.
+4. A search gives every item that matches my query, once, and no others.
+5. The count beside a tag is the number of items that I get if I narrow the query by that tag.
+6. Changing one item's tags leaves the other items alone, and changing a rule never changes which tags I attached.
