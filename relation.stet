@@ -1,0 +1,36 @@
+// Links from names to values, where a name can have many values.
+
+// A name whose last link is removed is dropped, so that tags which come and go leave nothing
+// behind.
+pub type Relation<V: Key + Copy + Owned> { links: Map<Text, Set<V>> }
+
+pub fn Relation.new() -> Relation<V> { Relation { links: Map() } }
+
+pub fn Relation.has(self, name: Str, value: read V) -> Bool {
+  @links.get(name) is some(values) and values.has(value)
+}
+
+// Returns the values that a name is linked to, or none if it has no links.
+pub fn Relation.get(self, name: Str) -> read Set<V>? { try @links.get(name) }
+
+pub fn Relation.add(edit self, name: Str, value: read V) {
+  @links.get_or_insert(name, Set()).add(value)
+}
+
+// Removes a link, and returns whether there was one.
+pub fn Relation.remove(edit self, name: Str, value: read V) -> ignorable Bool {
+  edit values = @links.get(name) else return false
+  was_linked = values.swap_remove(value)
+  if values.is_empty() { @links.swap_remove(name) }
+  was_linked
+}
+
+// Returns every link, in no particular order.
+pub fn Relation.pairs(self) -> List<(Text, V)> {
+  var pairs = List<(Text, V)>()
+  for name, values in @links {
+    for value in values { pairs.push((name, value)) }
+  }
+
+  pairs
+}
