@@ -1,10 +1,12 @@
 // A collection of keyed items, each filed under any number of tags.
 //
 // A tag that you attach to an item is direct. The item also has each tag that its direct tags
-// imply, for as long as they do.
+// imply, for as long as they do. A change that would give an item two tags of one family is refused
+// with a Conflict, and then nothing changes.
 
 pub module
 
+import ./families { Clash, Families, find_clash, find_clash_on_joining }
 import ./implications { Implications, closure }
 
 // `tags` has the direct tags and all that they imply. It's worked out afresh whenever it might
@@ -12,10 +14,27 @@ import ./implications { Implications, closure }
 type Item { direct: List<Text>, tags: Set<Text> }
 
 // K is the type of the items' keys, such as a file's name or an issue's number.
-pub type Collection<K: Key + Ordered + Copy + Owned> { items: Map<K, Item>, implied: Implications }
+pub type Collection<K: Key + Ordered + Copy + Owned> {
+  items: Map<K, Item>,
+  implied: Implications,
+  families: Families,
+}
+
+// Why a change was refused: `item` would have had both `first` and `second`, which are in `family`.
+pub data Conflict<K> { item: K, family: Text, first: Text, second: Text }
+
+Conflict<K: Shown> is Shown {
+  fn text(self) -> Text {
+    "item {@item} can't be both {@first} and {@second}, which exclude each other in {@family}"
+  }
+}
+
+fn conflict<K: Copy + Owned>(item: K, clash: Clash) -> Conflict<K> {
+  Conflict { item, family: clash.family, first: clash.first, second: clash.second }
+}
 
 pub fn Collection.new() -> Collection<K> {
-  Collection { items: Map(), implied: Implications.new() }
+  Collection { items: Map(), implied: Implications.new(), families: Families.new() }
 }
 
 // Returns the number of items, including those with no tags.
@@ -41,17 +60,25 @@ pub fn Collection.direct_tags(self, key: K) -> List<Text>? { (try @items.get(key
 // Returns each declared implication as (tag, implied tag), in ascending order.
 pub fn Collection.implications(self) -> List<(Text, Text)> { @implied.pairs().sorted() }
 
+// Returns each family's members as (family, tag), in ascending order.
+pub fn Collection.family_members(self) -> List<(Text, Text)> {
+  @families.pairs().map(((tag, family)) => (family, tag)).sorted()
+}
+
 // Attaches tags to an item, and adds the item if it's new.
-pub fn Collection.tag(edit self, key: K, tags: [Text]) {
+pub fn Collection.tag(edit self, key: K, tags: [Text]) fails Conflict<K> {
   var direct = copy tags
   if @items.get(key) is some(item) { direct.extend(item.direct) }
   @set_tags(key, direct)
 }
 
-// Replaces an item's direct tags, and adds the item if it's new.
-pub fn Collection.set_tags(edit self, key: K, tags: [Text]) {
+// Replaces an item's direct tags, and adds the item if it's new. It's the way to swap a tag for one
+// that excludes it, such as open for closed, in one step.
+pub fn Collection.set_tags(edit self, key: K, tags: [Text]) fails Conflict<K> {
   direct = Set.of(tags).into_list()
-  @items[key] = Item { tags: closure(@implied, direct), direct }
+  item = Item { tags: closure(@implied, direct), direct }
+  if find_clash(@families, item.tags) is some(clash) { fail conflict(key, clash) }
+  @items[key] = item
 }
 
 // Detaches a direct tag, and returns whether it was one. The item keeps the tag if another of its
@@ -69,10 +96,16 @@ pub fn Collection.remove(edit self, key: K) -> ignorable Bool {
 }
 
 // Declares that every item with `tag` also has `implied`, now and later.
-pub fn Collection.imply(edit self, tag: Text, implied: Text) {
+pub fn Collection.imply(edit self, tag: Text, implied: Text) fails Conflict<K> {
   gained = closure(@implied, [implied])
+  affected = @keys_with(tag)
+  for key in affected {
+    tags = @items[key].tags.union(gained)
+    if find_clash(@families, tags) is some(clash) { fail conflict(key, clash) }
+  }
+
   @implied.add(tag, implied)
-  for key in @keys_with(tag) { @items[key].tags.add_all(gained) }
+  for key in affected { @items[key].tags.add_all(gained) }
 }
 
 // Withdraws an implication, and returns whether it had been declared. Items lose the tags that they
@@ -81,6 +114,25 @@ pub fn Collection.remove_implication(edit self, tag: Text, implied: Text) -> ign
   if not @implied.remove(tag, implied) { return false }
   for key in @keys_with(tag) { @items[key].tags = closure(@implied, @items[key].direct) }
   true
+}
+
+// Adds tags to a family, which is created if it's new. No item may have two tags of one family. A
+// tag can be in any number of families.
+pub fn Collection.exclude(edit self, family: Text, tags: [Text]) fails Conflict<K> {
+  joining = Set.of(tags)
+  for tag in tags {
+    for key in @keys_with(tag) {
+      found = find_clash_on_joining(@families, family, joining, @items[key].tags)
+      if found is some(clash) { fail conflict(key, clash) }
+    }
+  }
+
+  for tag in tags { @families.add(tag, family) }
+}
+
+// Takes a tag out of a family, and returns whether it was in it.
+pub fn Collection.remove_from_family(edit self, family: Text, tag: Text) -> ignorable Bool {
+  @families.remove(tag, family)
 }
 
 // Returns the keys of the items that have a tag, in ascending order.

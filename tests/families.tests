@@ -1,0 +1,103 @@
+import tagged { Collection, Conflict }
+
+fn tracker() -> Collection<Int> {
+  var issues = Collection<Int>.new()
+  issues.exclude("status", ["open", "closed"])
+  issues.imply("wontfix", "closed")
+  issues.tag(1, ["open", "bug"])
+  issues.tag(2, ["wontfix", "idea"])
+  issues
+}
+
+fn status_conflict(item: Int) -> Conflict<Int> {
+  Conflict { item, family: "status", first: "closed", second: "open" }
+}
+
+test "a tagging that clashes, directly or by implication, is refused whole" {
+  var issues = tracker()
+  tag = each("closed", "wontfix")
+  issues.tag(1, ["urgent", tag]) catch e {
+    expect e == status_conflict(1)
+    expect issues.tags(1) == ["bug", "open"]
+    return
+  }
+
+  expect false
+}
+
+test "a refused tagging doesn't add its item" {
+  var issues = tracker()
+  expect issues.set_tags(3, ["open", "closed"]) fails Conflict { item: 3, .. }
+  expect issues.tag(3, ["open", "wontfix"]) fails Conflict { item: 3, .. }
+  expect not issues.has(3)
+}
+
+test "set_tags swaps a tag for one that excludes it" {
+  var issues = tracker()
+  issues.set_tags(1, ["closed", "bug"])
+  expect issues.tags(1) == ["bug", "closed"]
+}
+
+test "one member of a family may be supported twice" {
+  var issues = tracker()
+  issues.tag(2, ["closed", "closed"])
+  issues.exclude("status", ["closed", "closed"])
+  expect issues.tags(2) == ["closed", "idea", "wontfix"]
+}
+
+test "an implication that clashes is refused, and changes no item" {
+  var issues = tracker()
+  issues.tag(0, ["bug"])
+  issues.tag(7, ["bug", "open"])
+  expect issues.imply("bug", "wontfix") fails Conflict { item: 1, family: "status", .. }
+  expect issues.tags(0) == ["bug"] and issues.implications() == [("wontfix", "closed")]
+}
+
+test "an implication is checked against items that have its tag by implication" {
+  var issues = tracker()
+  expect issues.imply("closed", "open") fails Conflict { item: 2, .. }
+}
+
+test "a contradictory tag can be declared while no item has it, but never attached" {
+  var issues = tracker()
+  issues.imply("limbo", "open")
+  issues.imply("limbo", "closed")
+  expect issues.tag(3, ["limbo"]) fails Conflict { item: 3, .. }
+}
+
+test "a family that an item already breaks is refused" {
+  var issues = tracker()
+  expect issues.exclude("kind", ["task", "idea", "closed"]) fails Conflict {
+    item: 2,
+    family: "kind",
+    first: "closed",
+    second: "idea",
+  }
+
+  expect issues.exclude("status", ["bug"]) fails Conflict {
+    item: 1,
+    family: "status",
+    first: "bug",
+    second: "open",
+  }
+
+  expect issues.family_members() == [("status", "closed"), ("status", "open")]
+}
+
+test "families that share a tag stay apart" {
+  var issues = tracker()
+  issues.exclude("visibility", ["open", "secret"])
+  issues.tag(2, ["secret"])
+  expect issues.tag(1, ["secret"]) fails Conflict { item: 1, family: "visibility", .. }
+}
+
+test "a tag that leaves its family excludes nothing" {
+  var issues = tracker()
+  expect not issues.remove_from_family("kind", "open")
+  expect issues.remove_from_family("status", "open")
+  issues.tag(1, ["closed"])
+  expect issues.tags(1) == ["bug", "closed", "open"]
+}
+
+expect "{status_conflict(7)}"
+  == "item 7 can't be both closed and open, which exclude each other in status"
