@@ -7,7 +7,12 @@
 pub module
 
 import ./families { Clash, Families, find_clash, find_clash_on_joining }
+import ./found
 import ./implications { Implications, closure }
+import ./query
+
+pub type Query = query.Query
+pub type Found<K> = found.Found<K>
 
 // `tags` has the direct tags and all that they imply. It's worked out afresh whenever it might
 // shrink, since counting each tag's supporters would let a cycle of implications support itself.
@@ -63,6 +68,17 @@ pub fn Collection.implications(self) -> List<(Text, Text)> { @implied.pairs().so
 // Returns each family's members as (family, tag), in ascending order.
 pub fn Collection.family_members(self) -> List<(Text, Text)> {
   @families.pairs().map(((tag, family)) => (family, tag)).sorted()
+}
+
+// Finds the items that match a query. It treats direct and implied tags alike.
+pub fn Collection.search(self, wanted: Query) -> Found<K> {
+  var keys = List<K>()
+  for key, item in @items {
+    if wanted.matches(item.tags) { keys.push(key) }
+  }
+
+  keys.sort()
+  Found { keys }
 }
 
 // Attaches tags to an item, and adds the item if it's new.

@@ -1,0 +1,15 @@
+// Boolean queries over an item's tags.
+
+// `all_of` is "and", `any_of` is "or" and `none_of` is "not". With no parts, `all_of` and `none_of`
+// match every item, and `any_of` matches none.
+pub type Query = tag(Text) | all_of(List<Query>) | any_of(List<Query>) | none_of(List<Query>)
+
+// Returns whether an item with exactly these tags matches.
+pub fn Query.matches(self, tags: Set<Text>) -> Bool {
+  match self {
+    :tag(tag) => tags.has(tag)
+    :all_of(parts) => parts.all(part => part.matches(tags))
+    :any_of(parts) => parts.any(part => part.matches(tags))
+    :none_of(parts) => not parts.any(part => part.matches(tags))
+  }
+}

@@ -1,0 +1,50 @@
+import tagged { Collection, Query }
+
+fn album() -> Collection<Int> {
+  var photos = Collection<Int>.new()
+  photos.imply("terrier", "dog")
+  photos.tag(4, ["dog", "cat"])
+  photos.tag(1, ["terrier", "beach"])
+  photos.tag(3, ["cat", "beach"])
+  photos.tag(2, ["terrier", "dog"])
+  photos.tag(5, [])
+  photos
+}
+
+fn keys(query: Query) -> List<Int> { album().search(query).keys }
+
+test "a tag finds the items that have it, directly or not, in order" {
+  expect keys(:tag("dog")) == [1, 2, 4]
+  expect keys(:tag("terrier")) == [1, 2]
+  expect keys(:tag("unheard of")) == []
+}
+
+test "and, or and not" {
+  expect keys(:all_of([:tag("dog"), :tag("beach")])) == [1]
+  expect keys(:any_of([:tag("dog"), :tag("cat")])) == [1, 2, 3, 4]
+  expect keys(:none_of([:tag("dog")])) == [3, 5]
+  expect keys(:none_of([:tag("dog"), :tag("cat")])) == [5]
+}
+
+test "queries nest" {
+  pets = Query.any_of([:tag("dog"), :tag("cat")])
+  expect keys(:all_of([pets, :none_of([:tag("beach")])])) == [2, 4]
+  expect keys(:any_of([:tag("terrier"), :none_of([pets])])) == [1, 2, 5]
+  expect keys(:none_of([:none_of([pets])])) == keys(pets)
+}
+
+test "queries with no parts" {
+  expect keys(:all_of([])) == [1, 2, 3, 4, 5]
+  expect keys(:none_of([])) == [1, 2, 3, 4, 5]
+  expect keys(:any_of([])) == []
+}
+
+test "a search follows each change" {
+  var photos = album()
+  photos.remove(2)
+  photos.untag(4, "dog")
+  photos.imply("beach", "dog")
+  expect photos.search(:tag("dog")).keys == [1, 3]
+  photos.remove_implication("beach", "dog")
+  expect photos.search(:tag("dog")).keys == [1]
+}
