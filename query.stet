@@ -13,3 +13,9 @@ pub fn Query.matches(self, tags: Set<Text>) -> Bool {
     :none_of(parts) => not parts.any(part => part.matches(tags))
   }
 }
+
+// Returns the query for the items that match this one and also have `tag`.
+pub fn Query.narrowed(self, tag: Text) -> Query {
+  // Adding to an `all_of` keeps the query flat, however often it's narrowed.
+  if self is :all_of(parts) { :all_of(parts + [:tag(tag)]) } else { :all_of([self, :tag(tag)]) }
+}

@@ -70,15 +70,18 @@ pub fn Collection.family_members(self) -> List<(Text, Text)> {
   @families.pairs().map(((tag, family)) => (family, tag)).sorted()
 }
 
-// Finds the items that match a query. It treats direct and implied tags alike.
+// Finds the items that match a query, and counts their tags. It treats direct and implied tags
+// alike.
 pub fn Collection.search(self, wanted: Query) -> Found<K> {
-  var keys = List<K>()
+  var keys = List<K>(), counts = Map<Text, Int>()
   for key, item in @items {
-    if wanted.matches(item.tags) { keys.push(key) }
+    if not wanted.matches(item.tags) { continue }
+    keys.push(key)
+    for tag in item.tags { counts.increment(tag) }
   }
 
   keys.sort()
-  Found { keys }
+  Found { keys, counts }
 }
 
 // Attaches tags to an item, and adds the item if it's new.

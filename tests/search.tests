@@ -48,3 +48,24 @@ test "a search follows each change" {
   photos.remove_implication("beach", "dog")
   expect photos.search(:tag("dog")).keys == [1]
 }
+
+test "counts cover implied tags, and count an item once" {
+  found = album().search(:tag("dog"))
+  expect found.ranked_counts() == [("dog", 3), ("terrier", 2), ("beach", 1), ("cat", 1)]
+}
+
+test "a tag that would keep nothing counts 0, and isn't listed" {
+  found = album().search(:tag("terrier"))
+  expect found.count("cat") == 0 and not found.counts.has("cat")
+  expect album().search(:any_of([])).ranked_counts() == []
+}
+
+test "each count is the size of the narrowed query" {
+  query: Query = each(:all_of([]), :any_of([:tag("terrier"), :tag("cat")]), :none_of([:tag("cat")]))
+  tag: Text = each("dog", "terrier", "cat", "beach", "unheard of")
+  expect album().search(query).count(tag) == keys(query.narrowed(tag)).size
+}
+
+test "narrowing doesn't deepen a query" {
+  expect Query.tag("a").narrowed("b").narrowed("c") == :all_of([:tag("a"), :tag("b"), :tag("c")])
+}
