@@ -1,0 +1,68 @@
+// Times each call on a made-up photo library. The argument is the number of photos.
+
+import tagged { Collection, Query }
+
+fn timed(label: Str, work: fn() -> Int fails tagged.Conflict<Int>) {
+  start = Clock.monotonic()
+  answer = work()
+  Console.print("{label}: {answer} in {Clock.monotonic() - start}")
+}
+
+// There are 1,000 breeds of 50 species in 5 classes. Each photo has 5 direct and 3 implied tags.
+fn fill(edit photos: Collection<Int>, size: Int) {
+  for breed in 0..1000 { photos.imply("breed {breed}", "species {breed % 50}") }
+  for species in 0..50 { photos.imply("species {species}", "class {species % 5}") }
+  for class in 0..5 { photos.imply("class {class}", "animal") }
+  photos.exclude("rating", List.filled_by(5, stars => "{stars} stars"))
+  for key in 0..size {
+    photos.tag(key, [
+      "breed {key % 1000}",
+      "{key / 7 % 5} stars",
+      "place {key % 997}",
+      "year {key % 23}",
+      "album {key / 100}",
+    ])
+  }
+}
+
+fn main() {
+  size = Env.args().first()?.to_int() else 100_000
+  var photos = Collection<Int>.new()
+  timed("tag every photo", () => {
+    fill(edit photos, size)
+    photos.size()
+  })
+
+  searches: List<(Text, Query)> = [
+    ("one album", :tag("album 7")),
+    ("one species", :tag("species 3")),
+    ("animal and a place", :all_of([:tag("animal"), :tag("place 5")])),
+    ("not a class", :none_of([:tag("class 0")])),
+    ("every animal", :tag("animal")),
+  ]
+
+  for (label, query) in searches {
+    timed("search {label}", () => photos.search(query).keys.size)
+  }
+
+  timed("100 implications on albums", () => {
+    for album in 0..100 { photos.imply("album {album}", "old") }
+    photos.implications().size
+  })
+
+  timed("an implication on every photo", () => {
+    photos.imply("animal", "alive")
+    photos.implications().size
+  })
+
+  timed("withdraw it", () => Int(photos.remove_implication("animal", "alive")))
+  timed("a family on every photo", () => {
+    photos.exclude("year", List.filled_by(23, year => "year {year}"))
+    photos.family_members().size
+  })
+
+  timed("remove every photo", () => {
+    for key in 0..size { photos.remove(key) }
+    photos.size()
+  })
+}
