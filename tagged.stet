@@ -9,6 +9,7 @@ pub module
 import ./families { Clash, Families, find_clash, find_clash_on_joining }
 import ./found
 import ./implications { Implications, closure }
+import ./index { Index, candidates, reindex }
 import ./query
 
 pub type Query = query.Query
@@ -21,6 +22,7 @@ type Item { direct: List<Text>, tags: Set<Text> }
 // K is the type of the items' keys, such as a file's name or an issue's number.
 pub type Collection<K: Key + Ordered + Copy + Owned> {
   items: Map<K, Item>,
+  index: Index<K>,
   implied: Implications,
   families: Families,
 }
@@ -39,7 +41,12 @@ fn conflict<K: Copy + Owned>(item: K, clash: Clash) -> Conflict<K> {
 }
 
 pub fn Collection.new() -> Collection<K> {
-  Collection { items: Map(), implied: Implications.new(), families: Families.new() }
+  Collection {
+    items: Map(),
+    index: Index<K>.new(),
+    implied: Implications.new(),
+    families: Families.new(),
+  }
 }
 
 // Returns the number of items, including those with no tags.
@@ -73,14 +80,13 @@ pub fn Collection.family_members(self) -> List<(Text, Text)> {
 // Finds the items that match a query, and counts their tags. It treats direct and implied tags
 // alike.
 pub fn Collection.search(self, wanted: Query) -> Found<K> {
-  var keys = List<K>(), counts = Map<Text, Int>()
-  for key, item in @items {
-    if not wanted.matches(item.tags) { continue }
-    keys.push(key)
-    for tag in item.tags { counts.increment(tag) }
+  possible = candidates(@index, wanted).map(keys => keys.keys()) else @items.keys()
+  keys = possible.filter(key => wanted.matches(@items[key].tags)).sorted()
+  var counts = Map<Text, Int>()
+  for key in keys {
+    for tag in @items[key].tags { counts.increment(tag) }
   }
 
-  keys.sort()
   Found { keys, counts }
 }
 
@@ -97,7 +103,7 @@ pub fn Collection.set_tags(edit self, key: K, tags: [Text]) fails Conflict<K> {
   direct = Set.of(tags).into_list()
   item = Item { tags: closure(@implied, direct), direct }
   if find_clash(@families, item.tags) is some(clash) { fail conflict(key, clash) }
-  @items[key] = item
+  @store(key, item)
 }
 
 // Detaches a direct tag, and returns whether it was one. The item keeps the tag if another of its
@@ -105,13 +111,15 @@ pub fn Collection.set_tags(edit self, key: K, tags: [Text]) fails Conflict<K> {
 pub fn Collection.untag(edit self, key: K, tag: Text) -> ignorable Bool {
   if not @has_direct_tag(key, tag) { return false }
   direct = @items[key].direct.filter(other => other != tag)
-  @items[key] = Item { tags: closure(@implied, direct), direct }
+  @store(key, Item { tags: closure(@implied, direct), direct })
   true
 }
 
 // Removes an item, and returns whether there was one.
 pub fn Collection.remove(edit self, key: K) -> ignorable Bool {
-  @items.swap_remove(key) is not none
+  item = @items.swap_remove(key) else return false
+  reindex(edit @index, key, item.tags, Set())
+  true
 }
 
 // Declares that every item with `tag` also has `implied`, now and later.
@@ -124,14 +132,14 @@ pub fn Collection.imply(edit self, tag: Text, implied: Text) fails Conflict<K> {
   }
 
   @implied.add(tag, implied)
-  for key in affected { @items[key].tags.add_all(gained) }
+  for key in affected { @refresh(key) }
 }
 
 // Withdraws an implication, and returns whether it had been declared. Items lose the tags that they
 // had only because of it.
 pub fn Collection.remove_implication(edit self, tag: Text, implied: Text) -> ignorable Bool {
   if not @implied.remove(tag, implied) { return false }
-  for key in @keys_with(tag) { @items[key].tags = closure(@implied, @items[key].direct) }
+  for key in @keys_with(tag) { @refresh(key) }
   true
 }
 
@@ -156,5 +164,17 @@ pub fn Collection.remove_from_family(edit self, family: Text, tag: Text) -> igno
 
 // Returns the keys of the items that have a tag, in ascending order.
 fn Collection.keys_with(self, tag: Str) -> List<K> {
-  @items.keys().filter(key => @has_tag(key, tag)).sorted()
+  if @index.get(tag) is some(keys) { keys.keys().sorted() } else { [] }
+}
+
+// Works out an item's tags again, after the implications have changed.
+fn Collection.refresh(edit self, key: K) {
+  direct = copy @items[key].direct
+  @store(key, Item { tags: closure(@implied, direct), direct })
+}
+
+fn Collection.store(edit self, key: K, take item: Item) {
+  edit stored = @items.get_or_insert(key, Item { direct: [], tags: Set() })
+  reindex(edit @index, key, stored.tags, item.tags)
+  stored = item
 }
