@@ -1,5 +1,7 @@
 // Which tags imply which others, and what follows from that.
 
+part proofs/implications
+
 import ./relation { Relation }
 
 // Links each tag to those that it implies directly. The links may form cycles.
@@ -7,13 +9,62 @@ pub type Implications = Relation<Text>
 
 // Returns the given tags, and all those that they lead to by any number of implications.
 pub fn closure(implications: Implications, direct: [Text]) -> Set<Text> {
+  claim is_closure(implications, direct, result)
+
   var tags = Set.of(direct), pending = copy direct
+  prove every tag in direct { is_within(implications, direct, tag, Steps { count: 0 }) }
   while pending.pop() is some(tag) {
+    invariant every each in direct { tags.has(each) }
+    invariant every each in pending { tags.has(each) }
+    invariant every each in tags { is_supported(implications, direct, each) }
+    invariant every from: Text {
+      every to: Text {
+        if tags.has(from) and implications.has(from, to) { tags.has(to) or pending.has(from) }
+      }
+    }
+
     implied = implications.get(tag) else continue
     for next in implied {
+      invariant tags.has(tag)
+      invariant every each in direct { tags.has(each) }
+      invariant every each in pending { tags.has(each) }
+      invariant every each in tags { is_supported(implications, direct, each) }
+      invariant every from: Text {
+        every to: Text {
+          if tags.has(from) and implications.has(from, to) {
+            tags.has(to) or pending.has(from) or (from == tag and _rest.has(to))
+          }
+        }
+      }
+
+      proof support_passes_on(implications, direct, tag, next)
       if tags.add(next) { pending.push(next) }
     }
   }
 
+  proof closed_set_has_all_supported(implications, direct, tags)
   tags
+}
+
+// Whether `tags` has just the tags that the direct ones support.
+pub spec fn is_closure(implications: Implications, direct: [Text], tags: Set<Text>) -> Bool {
+  every tag: Text { tags.has(tag) == is_supported(implications, direct, tag) }
+}
+
+// Whether `tag` is one of the direct tags, or some chain of implications leads to it from one.
+pub spec fn is_supported(implications: Implications, direct: [Text], tag: Text) -> Bool {
+  any steps: Steps { is_within(implications, direct, tag, steps) }
+}
+
+spec data Steps { count: Int }
+
+// The same, for a chain of at most this many implications.
+spec fn is_within(implications: Implications, direct: [Text], tag: Text, steps: Steps) -> Bool {
+  decreases max(steps.count, 0)
+
+  if direct.has(tag) { return true }
+  steps.count > 0 and any from: Text {
+    implications.has(from, tag)
+      and is_within(implications, direct, from, Steps { count: steps.count - 1 })
+  }
 }

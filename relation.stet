@@ -4,7 +4,13 @@
 // behind.
 pub type Relation<V: Key + Copy + Owned> { links: Map<Text, Set<V>> }
 
-pub fn Relation.new() -> Relation<V> { Relation { links: Map() } }
+pub fn Relation.new() -> Relation<V> {
+  claim every name: Text {
+    every value: V { not result.has(name, value) }
+  }
+
+  Relation { links: Map() }
+}
 
 pub fn Relation.has(self, name: Str, value: read V) -> Bool {
   @links.get(name) is some(values) and values.has(value)
@@ -14,11 +20,24 @@ pub fn Relation.has(self, name: Str, value: read V) -> Bool {
 pub fn Relation.get(self, name: Str) -> read Set<V>? { try @links.get(name) }
 
 pub fn Relation.add(edit self, name: Str, value: read V) {
+  claim every from: Text {
+    every to: V {
+      @has(from, to) == ((old self).has(from, to) or (from == name and to == value))
+    }
+  }
+
   @links.get_or_insert(name, Set()).add(value)
 }
 
 // Removes a link, and returns whether there was one.
 pub fn Relation.remove(edit self, name: Str, value: read V) -> ignorable Bool {
+  claim result == (old self).has(name, value)
+  claim every from: Text {
+    every to: V {
+      @has(from, to) == ((old self).has(from, to) and not (from == name and to == value))
+    }
+  }
+
   edit values = @links.get(name) else return false
   was_linked = values.swap_remove(value)
   if values.is_empty() { @links.swap_remove(name) }
