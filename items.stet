@@ -1,0 +1,59 @@
+// The items and their index, which only change together.
+
+import ./implications { Implications, closure }
+import ./index { Index, candidates, reindex }
+import ./query { Query }
+
+// `tags` has the direct tags and all that they imply. It's worked out afresh after each change,
+// since counting each tag's supporters would let a cycle of implications support itself.
+pub data Item { direct: List<Text>, tags: Set<Text> }
+
+pub fn Item.new(implications: Implications, take direct: List<Text>) -> Item {
+  Item { tags: closure(implications, direct), direct }
+}
+
+pub type Items<K: Key + Ordered + Copy + Owned> {
+  pub readonly by_key: Map<K, Item>,
+  index: Index<K>,
+}
+
+pub fn Items.new() -> Items<K> { Items { by_key: Map(), index: Index<K>.new() } }
+
+// Adds an item, or replaces the one with this key.
+pub fn Items.put(edit self, key: K, take item: Item) {
+  edit stored = @by_key.get_or_insert(key, Item { direct: [], tags: Set() })
+  reindex(edit @index, key, stored.tags, item.tags)
+  stored = item
+}
+
+pub fn Items.remove(edit self, key: K) -> Bool {
+  item = @by_key.swap_remove(key) else return false
+  reindex(edit @index, key, item.tags, Set())
+  true
+}
+
+// Works out these items' tags again, after the implications have changed.
+pub fn Items.refresh(edit self, implications: Implications, keys: [K]) {
+  for key in keys { @put(key, Item(implications, @by_key[key].direct)) }
+}
+
+// Returns the keys of the items that match a query, in ascending order.
+pub fn Items.matching(self, query: Query) -> List<K> {
+  possible = if candidates(@index, query) is some(keys) { keys.keys() } else { @by_key.keys() }
+  possible.filter(key => query.matches(@by_key[key].tags)).sorted()
+}
+
+// Returns the keys of the items that have a tag, in ascending order.
+pub fn Items.keys_with(self, tag: Str) -> List<K> {
+  if @index.get(tag) is some(keys) { keys.keys().sorted() } else { [] }
+}
+
+// Returns each tag that any of these items has, with the number of them that have it.
+pub fn Items.count_tags(self, keys: [K]) -> Map<Text, Int> {
+  var counts = Map<Text, Int>()
+  for key in keys {
+    for tag in @by_key[key].tags { counts.increment(tag) }
+  }
+
+  counts
+}
