@@ -13,20 +13,68 @@ pub fn reindex<K: Key + Copy + Owned>(
   before: Set<Text>,
   after: Set<Text>,
 ) {
+  proved require every tag: Text { index.has(tag, key) == before.has(tag) }
+  claim every tag: Text {
+    every other: K {
+      index.has(tag, other)
+        == if other == key { after.has(tag) } else { (old index).has(tag, other) }
+    }
+  }
+
   for tag in before {
+    invariant every each: Text {
+      every other: K {
+        index.has(each, other)
+          == if other == key {
+            before.has(each) and (after.has(each) or _rest.has(each))
+          } else {
+            (old index).has(each, other)
+          }
+      }
+    }
+
     if not after.has(tag) { index.remove(tag, key) }
   }
 
   for tag in after {
+    invariant every each: Text {
+      every other: K {
+        index.has(each, other)
+          == if other == key {
+            after.has(each) and (before.has(each) or not _rest.has(each))
+          } else {
+            (old index).has(each, other)
+          }
+      }
+    }
+
     if not before.has(tag) { index.add(tag, key) }
   }
 }
 
 // Returns keys that include every match of a query, or none if the index can't narrow it down.
 pub fn candidates<K: Key + Copy + Owned>(index: Index<K>, query: Query) -> Set<K>? {
+  claim if result is some(keys) {
+    every key in keys {
+      any tag: Text { index.has(tag, key) }
+    }
+  }
+
+  claim if result is some(keys) {
+    every key: K {
+      every tags: Set<Text> {
+        if query.is_met_by(tags) and (every tag in tags { index.has(tag, key) }) { keys.has(key) }
+      }
+    }
+  }
+
   tags = try cover(index, query)
   var keys = Set<K>()
-  for tag in tags {
+  for at, tag in tags {
+    invariant every key: K {
+      keys.has(key) == any done in tags[..at] { index.has(done, key) }
+    }
+
     if index.get(tag) is some(carriers) { keys.add_all(carriers) }
   }
 
@@ -36,17 +84,32 @@ pub fn candidates<K: Key + Copy + Owned>(index: Index<K>, query: Query) -> Set<K
 // Returns tags such that every match of a query has at least one, preferring rare ones. Returns
 // none if it finds no such tags, as for a query that only says what an item must lack.
 fn cover<K: Key + Copy + Owned>(index: Index<K>, query: Query) -> List<Text>? {
+  claim if result is some(tags) { covers(tags, query) }
+
   match query {
     :tag(tag) => [tag]
     :all_of(parts) => {
-      covers = parts.filter_map(part => cover(index, part))
-      try covers.min_by(tags => tags.sum(tag => index.get(tag)?.size else 0))
+      options = parts.filter_map(part => cover(index, part))
+      try options.min_by(tags => tags.sum(tag => index.get(tag)?.size else 0))
     }
     :any_of(parts) => {
       var tags = List<Text>()
-      for part in parts { tags.append(try cover(index, part)) }
+      for at, part in parts {
+        invariant every done in parts[..at] { covers(tags, done) }
+
+        tags.append(try cover(index, part))
+      }
+
       tags
     }
     :none_of(_) => none
+  }
+}
+
+spec fn covers(tags: [Text], query: Query) -> Bool {
+  every held: Set<Text> {
+    if query.is_met_by(held) {
+      any tag in tags { held.has(tag) }
+    }
   }
 }

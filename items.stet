@@ -16,6 +16,11 @@ pub type Items<K: Key + Ordered + Copy + Owned> {
   pub readonly by_key: Map<K, Item>,
   index: Index<K>,
 }
+  claim every tag: Text {
+    every key: K {
+      @index.has(tag, key) == (@by_key.get(key) is some(item) and item.tags.has(tag))
+    }
+  }
 
 pub fn Items.new() -> Items<K> { Items { by_key: Map(), index: Index<K>.new() } }
 
@@ -39,8 +44,28 @@ pub fn Items.refresh(edit self, implications: Implications, keys: [K]) {
 
 // Returns the keys of the items that match a query, in ascending order.
 pub fn Items.matching(self, query: Query) -> List<K> {
-  possible = if candidates(@index, query) is some(keys) { keys.keys() } else { @by_key.keys() }
-  possible.filter(key => query.matches(@by_key[key].tags)).sorted()
+  claim every key: K {
+    result.has(key) == (@by_key.get(key) is some(item) and query.is_met_by(item.tags))
+  }
+
+  claim every i in 1..result.size { result[i - 1] < result[i] }
+
+  possible = if candidates(@index, query) is some(few) { few.keys() } else { @by_key.keys() }
+  prove every i in 0..possible.size {
+    every j in 0..i { possible[j] != possible[i] }
+  }
+
+  var keys = possible.filter(key => query.matches(@by_key[key].tags))
+  prove every i in 0..keys.size {
+    every j in 0..i { keys[j] != keys[i] }
+  }
+
+  keys.sort()
+  prove every i in 0..keys.size {
+    every j in 0..i { keys[j] != keys[i] }
+  }
+
+  keys
 }
 
 // Returns the keys of the items that have a tag, in ascending order.

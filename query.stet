@@ -6,6 +6,8 @@ pub type Query = tag(Text) | all_of(List<Query>) | any_of(List<Query>) | none_of
 
 // Returns whether an item with exactly these tags matches.
 pub fn Query.matches(self, tags: Set<Text>) -> Bool {
+  claim result == @is_met_by(tags)
+
   match self {
     :tag(tag) => tags.has(tag)
     :all_of(parts) => parts.all(part => part.matches(tags))
@@ -18,4 +20,14 @@ pub fn Query.matches(self, tags: Set<Text>) -> Bool {
 pub fn Query.narrowed(self, tag: Text) -> Query {
   // Adding to an `all_of` keeps the query flat, however often it's narrowed.
   if self is :all_of(parts) { :all_of(parts + [:tag(tag)]) } else { :all_of([self, :tag(tag)]) }
+}
+
+// What a query means.
+pub spec fn Query.is_met_by(self, tags: Set<Text>) -> Bool {
+  match self {
+    :tag(tag) => tags.has(tag)
+    :all_of(parts) => every part in parts { part.is_met_by(tags) }
+    :any_of(parts) => any part in parts { part.is_met_by(tags) }
+    :none_of(parts) => every part in parts { not part.is_met_by(tags) }
+  }
 }

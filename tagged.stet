@@ -74,6 +74,9 @@ pub fn Collection.family_members(self) -> List<(Text, Text)> {
 // Finds the items that match a query, and counts their tags. It treats direct and implied tags
 // alike.
 pub fn Collection.search(self, wanted: Query) -> Found<K> {
+  claim every key: K { result.keys.has(key) == @is_match(key, wanted) }
+  claim every i in 1..result.keys.size { result.keys[i - 1] < result.keys[i] }
+
   keys = @items.matching(wanted)
   Found { counts: @items.count_tags(keys), keys }
 }
@@ -143,4 +146,10 @@ pub fn Collection.exclude(edit self, family: Text, tags: [Text]) fails Conflict<
 // Takes a tag out of a family, and returns whether it was in it.
 pub fn Collection.remove_from_family(edit self, family: Text, tag: Text) -> ignorable Bool {
   @families.remove(tag, family)
+}
+
+// The claims above are written in terms of these definitions, which are never compiled.
+
+pub spec fn Collection.is_match(self, key: K, wanted: Query) -> Bool {
+  @items.by_key.get(key) is some(item) and wanted.is_met_by(item.tags)
 }
