@@ -17,12 +17,14 @@ pub type Items<K: Key + Ordered + Copy + Owned> {
   index: Index<K>,
 }
   claim every tag: Text {
-    every key: K {
-      @index.has(tag, key) == (@by_key.get(key) is some(item) and item.tags.has(tag))
-    }
+    every key: K { @index.has(tag, key) == @has_tag(key, tag) }
   }
 
 pub fn Items.new() -> Items<K> { Items { by_key: Map(), index: Index<K>.new() } }
+
+pub fn Items.has_tag(self, key: K, tag: Str) -> Bool {
+  @by_key.get(key) is some(item) and item.tags.has(tag)
+}
 
 // Adds an item, or replaces the one with this key.
 pub fn Items.put(edit self, key: K, take item: Item) {
@@ -48,7 +50,9 @@ pub fn Items.matching(self, query: Query) -> List<K> {
     result.has(key) == (@by_key.get(key) is some(item) and query.is_met_by(item.tags))
   }
 
-  claim every i in 1..result.size { result[i - 1] < result[i] }
+  claim every i in 0..result.size {
+    every j in 0..i { result[j] < result[i] }
+  }
 
   possible = if candidates(@index, query) is some(few) { few.keys() } else { @by_key.keys() }
   prove every i in 0..possible.size {
@@ -75,9 +79,32 @@ pub fn Items.keys_with(self, tag: Str) -> List<K> {
 
 // Returns each tag that any of these items has, with the number of them that have it.
 pub fn Items.count_tags(self, keys: [K]) -> Map<Text, Int> {
+  claim every tag: Text {
+    (result.get(tag) else 0) == keys.count(key => @has_tag(key, tag))
+  }
+
+  claim every _, count in result { count > 0 }
+
   var counts = Map<Text, Int>()
-  for key in keys {
-    for tag in @by_key[key].tags { counts.increment(tag) }
+  for at, key in keys {
+    invariant every each: Text {
+      (counts.get(each) else 0) == keys[..at].count(done => @has_tag(done, each))
+    }
+
+    invariant every _, count in counts { count > 0 }
+
+    spec earlier = counts
+    tags = @by_key[key].tags
+    for tag in tags {
+      invariant every each: Text {
+        (counts.get(each) else 0)
+          == (earlier.get(each) else 0) + Int(@has_tag(key, each) and not _rest.has(each))
+      }
+
+      invariant every _, count in counts { count > 0 }
+
+      counts.increment(tag)
+    }
   }
 
   counts

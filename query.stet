@@ -18,6 +18,10 @@ pub fn Query.matches(self, tags: Set<Text>) -> Bool {
 
 // Returns the query for the items that match this one and also have `tag`.
 pub fn Query.narrowed(self, tag: Text) -> Query {
+  claim every tags: Set<Text> {
+    result.is_met_by(tags) == (@is_met_by(tags) and tags.has(tag))
+  }
+
   // Adding to an `all_of` keeps the query flat, however often it's narrowed.
   if self is :all_of(parts) { :all_of(parts + [:tag(tag)]) } else { :all_of([self, :tag(tag)]) }
 }

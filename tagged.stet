@@ -45,9 +45,7 @@ pub fn Collection.size(self) -> Size { @items.by_key.size }
 pub fn Collection.has(self, key: K) -> Bool { @items.by_key.has(key) }
 
 // Returns whether an item has a tag, be it direct or implied.
-pub fn Collection.has_tag(self, key: K, tag: Str) -> Bool {
-  @items.by_key.get(key) is some(item) and item.tags.has(tag)
-}
+pub fn Collection.has_tag(self, key: K, tag: Str) -> Bool { @items.has_tag(key, tag) }
 
 pub fn Collection.has_direct_tag(self, key: K, tag: Text) -> Bool {
   @items.by_key.get(key) is some(item) and item.direct.has(tag)
@@ -75,7 +73,15 @@ pub fn Collection.family_members(self) -> List<(Text, Text)> {
 // alike.
 pub fn Collection.search(self, wanted: Query) -> Found<K> {
   claim every key: K { result.keys.has(key) == @is_match(key, wanted) }
-  claim every i in 1..result.keys.size { result.keys[i - 1] < result.keys[i] }
+  claim every i in 0..result.keys.size {
+    every j in 0..i { result.keys[j] < result.keys[i] }
+  }
+
+  claim every tag: Text {
+    result.count(tag) == result.keys.count(key => @has_tag(key, tag))
+  }
+
+  claim every _, count in result.counts { count > 0 }
 
   keys = @items.matching(wanted)
   Found { counts: @items.count_tags(keys), keys }
