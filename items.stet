@@ -1,6 +1,6 @@
 // The items and their index, which only change together.
 
-import ./implications { Implications, closure }
+import ./implications { Implications, closure, is_closure }
 import ./index { Index, candidates, reindex }
 import ./query { Query }
 
@@ -28,12 +28,22 @@ pub fn Items.has_tag(self, key: K, tag: Str) -> Bool {
 
 // Adds an item, or replaces the one with this key.
 pub fn Items.put(edit self, key: K, take item: Item) {
+  claim identical(@by_key.get(key), some(old item))
+  claim every other: K {
+    other == key or identical(@by_key.get(other), (old @by_key).get(other))
+  }
+
   edit stored = @by_key.get_or_insert(key, Item { direct: [], tags: Set() })
   reindex(edit @index, key, stored.tags, item.tags)
   stored = item
 }
 
 pub fn Items.remove(edit self, key: K) -> Bool {
+  claim result == (old @by_key).has(key) and not @by_key.has(key)
+  claim every other: K {
+    other == key or identical(@by_key.get(other), (old @by_key).get(other))
+  }
+
   item = @by_key.swap_remove(key) else return false
   reindex(edit @index, key, item.tags, Set())
   true
@@ -41,7 +51,14 @@ pub fn Items.remove(edit self, key: K) -> Bool {
 
 // Works out these items' tags again, after the implications have changed.
 pub fn Items.refresh(edit self, implications: Implications, keys: [K]) {
-  for key in keys { @put(key, Item(implications, @by_key[key].direct)) }
+  proved require every key in keys { @by_key.has(key) }
+  claim @is_refreshed(old self, implications, keys)
+
+  for at, key in keys {
+    invariant @is_refreshed(old self, implications, keys[..at])
+
+    @put(key, Item(implications, @by_key[key].direct))
+  }
 }
 
 // Returns the keys of the items that match a query, in ascending order.
@@ -74,6 +91,8 @@ pub fn Items.matching(self, query: Query) -> List<K> {
 
 // Returns the keys of the items that have a tag, in ascending order.
 pub fn Items.keys_with(self, tag: Str) -> List<K> {
+  claim every key: K { result.has(key) == @has_tag(key, tag) }
+
   if @index.get(tag) is some(keys) { keys.keys().sorted() } else { [] }
 }
 
@@ -108,4 +127,24 @@ pub fn Items.count_tags(self, keys: [K]) -> Map<Text, Int> {
   }
 
   counts
+}
+
+// Whether these keys' items have just the tags that their direct tags support, and nothing else has
+// changed since `before`.
+pub spec fn Items.is_refreshed(
+  self,
+  before: Items<K>,
+  implications: Implications,
+  keys: [K],
+) -> Bool {
+  every key: K {
+    if keys.has(key) {
+      @by_key.get(key) is some(item)
+        and before.by_key.get(key) is some(was)
+        and item.direct == was.direct
+        and is_closure(implications, item.direct, item.tags)
+    } else {
+      identical(@by_key.get(key), before.by_key.get(key))
+    }
+  }
 }

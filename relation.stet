@@ -20,11 +20,7 @@ pub fn Relation.has(self, name: Str, value: read V) -> Bool {
 pub fn Relation.get(self, name: Str) -> read Set<V>? { try @links.get(name) }
 
 pub fn Relation.add(edit self, name: Str, value: read V) {
-  claim every from: Text {
-    every to: V {
-      @has(from, to) == ((old self).has(from, to) or (from == name and to == value))
-    }
-  }
+  claim @is_after_adding(old self, name, value)
 
   @links.get_or_insert(name, Set()).add(value)
 }
@@ -32,11 +28,7 @@ pub fn Relation.add(edit self, name: Str, value: read V) {
 // Removes a link, and returns whether there was one.
 pub fn Relation.remove(edit self, name: Str, value: read V) -> ignorable Bool {
   claim result == (old self).has(name, value)
-  claim every from: Text {
-    every to: V {
-      @has(from, to) == ((old self).has(from, to) and not (from == name and to == value))
-    }
-  }
+  claim @is_after_removing(old self, name, value)
 
   edit values = @links.get(name) else return false
   was_linked = values.swap_remove(value)
@@ -52,4 +44,25 @@ pub fn Relation.pairs(self) -> List<(Text, V)> {
   }
 
   pairs
+}
+
+pub spec fn Relation.is_after_adding(self, before: Relation<V>, name: Str, value: read V) -> Bool {
+  every from: Text {
+    every to: V {
+      @has(from, to) == (before.has(from, to) or (from == name and to == value))
+    }
+  }
+}
+
+pub spec fn Relation.is_after_removing(
+  self,
+  before: Relation<V>,
+  name: Str,
+  value: read V,
+) -> Bool {
+  every from: Text {
+    every to: V {
+      @has(from, to) == (before.has(from, to) and not (from == name and to == value))
+    }
+  }
 }

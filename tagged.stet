@@ -8,7 +8,7 @@ pub module
 
 import ./families { Clash, Families, find_clash, find_clash_on_joining }
 import ./found
-import ./implications { Implications, closure }
+import ./implications { Implications, closure, is_closure, unreached_change_is_harmless }
 import ./items { Item, Items }
 import ./query
 
@@ -21,6 +21,8 @@ pub type Collection<K: Key + Ordered + Copy + Owned> {
   implied: Implications,
   families: Families,
 }
+  // An item has a tag exactly as long as one of its direct tags supports it.
+  claim every _, item in @items.by_key { is_closure(@implied, item.direct, item.tags) }
 
 // Why a change was refused: `item` would have had both `first` and `second`, which are in `family`.
 pub data Conflict<K> { item: K, family: Text, first: Text, second: Text }
@@ -36,6 +38,8 @@ fn conflict<K: Copy + Owned>(item: K, clash: Clash) -> Conflict<K> {
 }
 
 pub fn Collection.new() -> Collection<K> {
+  claim every key: K { not result.has(key) }
+
   Collection { items: Items<K>.new(), implied: Implications.new(), families: Families.new() }
 }
 
@@ -89,6 +93,13 @@ pub fn Collection.search(self, wanted: Query) -> Found<K> {
 
 // Attaches tags to an item, and adds the item if it's new.
 pub fn Collection.tag(edit self, key: K, tags: [Text]) fails Conflict<K> {
+  claim if succeeds { @has(key) and @differs_only_at(old self, key) }
+  claim if succeeds {
+    every tag: Text {
+      @has_direct_tag(key, tag) == (tags.has(tag) or (old self).has_direct_tag(key, tag))
+    }
+  }
+
   var direct = copy tags
   if @items.by_key.get(key) is some(item) { direct.extend(item.direct) }
   @set_tags(key, direct)
@@ -97,6 +108,11 @@ pub fn Collection.tag(edit self, key: K, tags: [Text]) fails Conflict<K> {
 // Replaces an item's direct tags, and adds the item if it's new. It's the way to swap a tag for one
 // that excludes it, such as open for closed, in one step.
 pub fn Collection.set_tags(edit self, key: K, tags: [Text]) fails Conflict<K> {
+  claim if succeeds { @has(key) and @differs_only_at(old self, key) }
+  claim if succeeds {
+    every tag: Text { @has_direct_tag(key, tag) == tags.has(tag) }
+  }
+
   item = Item(@implied, Set.of(tags).into_list())
   if find_clash(@families, item.tags) is some(clash) { fail conflict(key, clash) }
   @items.put(key, item)
@@ -105,6 +121,12 @@ pub fn Collection.set_tags(edit self, key: K, tags: [Text]) fails Conflict<K> {
 // Detaches a direct tag, and returns whether it was one. The item keeps the tag if another of its
 // direct tags implies it, and stays in the collection even if it has no tags left.
 pub fn Collection.untag(edit self, key: K, tag: Text) -> ignorable Bool {
+  claim result == (old self).has_direct_tag(key, tag)
+  claim @has(key) == (old self).has(key) and @differs_only_at(old self, key)
+  claim every other: Text {
+    @has_direct_tag(key, other) == (other != tag and (old self).has_direct_tag(key, other))
+  }
+
   if not @has_direct_tag(key, tag) { return false }
   direct = @items.by_key[key].direct.filter(other => other != tag)
   @items.put(key, Item(@implied, direct))
@@ -112,10 +134,18 @@ pub fn Collection.untag(edit self, key: K, tag: Text) -> ignorable Bool {
 }
 
 // Removes an item, and returns whether there was one.
-pub fn Collection.remove(edit self, key: K) -> ignorable Bool { @items.remove(key) }
+pub fn Collection.remove(edit self, key: K) -> ignorable Bool {
+  claim result == (old self).has(key)
+  claim not @has(key) and @differs_only_at(old self, key)
+
+  @items.remove(key)
+}
 
 // Declares that every item with `tag` also has `implied`, now and later.
 pub fn Collection.imply(edit self, tag: Text, implied: Text) fails Conflict<K> {
+  claim @has_same_direct_tags(old self) and identical(@families, old @families)
+  claim if succeeds { @implied.is_after_adding(old @implied, tag, implied) }
+
   gained = closure(@implied, [implied])
   affected = @items.keys_with(tag)
   for key in affected {
@@ -124,13 +154,30 @@ pub fn Collection.imply(edit self, tag: Text, implied: Text) fails Conflict<K> {
   }
 
   @implied.add(tag, implied)
+  prove every _, item in @items.by_key {
+    if not item.tags.has(tag) { is_closure(@implied, item.direct, item.tags) }
+  } by {
+    unreached_change_is_harmless(old @implied, @implied, tag, item.direct, item.tags)
+  }
+
   @items.refresh(@implied, affected)
 }
 
 // Withdraws an implication, and returns whether it had been declared. Items lose the tags that they
 // had only because of it.
 pub fn Collection.remove_implication(edit self, tag: Text, implied: Text) -> ignorable Bool {
-  if not @implied.remove(tag, implied) { return false }
+  claim result == (old @implied).has(tag, implied)
+  claim @has_same_direct_tags(old self) and identical(@families, old @families)
+  claim @implied.is_after_removing(old @implied, tag, implied)
+
+  if not @implied.has(tag, implied) { return false }
+  @implied.remove(tag, implied)
+  prove every _, item in @items.by_key {
+    if not item.tags.has(tag) { is_closure(@implied, item.direct, item.tags) }
+  } by {
+    unreached_change_is_harmless(old @implied, @implied, tag, item.direct, item.tags)
+  }
+
   @items.refresh(@implied, @items.keys_with(tag))
   true
 }
@@ -138,6 +185,16 @@ pub fn Collection.remove_implication(edit self, tag: Text, implied: Text) -> ign
 // Adds tags to a family, which is created if it's new. No item may have two tags of one family. A
 // tag can be in any number of families.
 pub fn Collection.exclude(edit self, family: Text, tags: [Text]) fails Conflict<K> {
+  claim identical(@items, old @items) and identical(@implied, old @implied)
+  claim if succeeds {
+    every member: Text {
+      every name: Text {
+        @families.has(member, name)
+          == ((old @families).has(member, name) or (name == family and tags.has(member)))
+      }
+    }
+  }
+
   joining = Set.of(tags)
   for tag in tags {
     for key in @items.keys_with(tag) {
@@ -146,11 +203,24 @@ pub fn Collection.exclude(edit self, family: Text, tags: [Text]) fails Conflict<
     }
   }
 
-  for tag in tags { @families.add(tag, family) }
+  for at, tag in tags {
+    invariant every member: Text {
+      every name: Text {
+        @families.has(member, name)
+          == ((old @families).has(member, name) or (name == family and tags[..at].has(member)))
+      }
+    }
+
+    @families.add(tag, family)
+  }
 }
 
 // Takes a tag out of a family, and returns whether it was in it.
 pub fn Collection.remove_from_family(edit self, family: Text, tag: Text) -> ignorable Bool {
+  claim result == (old @families).has(tag, family)
+  claim identical(@items, old @items) and identical(@implied, old @implied)
+  claim @families.is_after_removing(old @families, tag, family)
+
   @families.remove(tag, family)
 }
 
@@ -158,4 +228,19 @@ pub fn Collection.remove_from_family(edit self, family: Text, tag: Text) -> igno
 
 pub spec fn Collection.is_match(self, key: K, wanted: Query) -> Bool {
   @items.by_key.get(key) is some(item) and wanted.is_met_by(item.tags)
+}
+
+// Whether the rules, and all the items but this one, are as they were.
+pub spec fn Collection.differs_only_at(self, before: Collection<K>, key: K) -> Bool {
+  identical(@implied, before.implied) and identical(@families, before.families) and every other: K {
+    other == key or identical(@items.by_key.get(other), before.items.by_key.get(other))
+  }
+}
+
+// Whether there are the same items as before, each with the same direct tags.
+pub spec fn Collection.has_same_direct_tags(self, before: Collection<K>) -> Bool {
+  every key: K {
+    @has(key) == before.has(key)
+      and every tag: Text { @has_direct_tag(key, tag) == before.has_direct_tag(key, tag) }
+  }
 }

@@ -54,3 +54,100 @@ proof fn closed_set_has_all_within(
     closed_set_has_all_within(implications, direct, tags, Steps { count: steps.count - 1 })
   }
 }
+
+// Support under one set of direct tags and implications is support under another, if the second
+// supports the first one's direct tags, and has each implication that they reach.
+proof fn support_carries_over(
+  rules: Implications,
+  direct: [Text],
+  other_rules: Implications,
+  other_direct: [Text],
+) {
+  require every tag in direct { is_supported(other_rules, other_direct, tag) }
+  require every from: Text {
+    every to: Text {
+      if is_supported(rules, direct, from) and rules.has(from, to) { other_rules.has(from, to) }
+    }
+  }
+
+  claim every tag: Text {
+    if is_supported(rules, direct, tag) { is_supported(other_rules, other_direct, tag) }
+  }
+
+  prove every steps: Steps {
+    every tag: Text {
+      if is_within(rules, direct, tag, steps) { is_supported(other_rules, other_direct, tag) }
+    }
+  } by {
+    chain_carries_over(rules, direct, other_rules, other_direct, steps)
+  }
+}
+
+proof fn chain_carries_over(
+  rules: Implications,
+  direct: [Text],
+  other_rules: Implications,
+  other_direct: [Text],
+  steps: Steps,
+) {
+  require every tag in direct { is_supported(other_rules, other_direct, tag) }
+  require every from: Text {
+    every to: Text {
+      if is_supported(rules, direct, from) and rules.has(from, to) { other_rules.has(from, to) }
+    }
+  }
+
+  claim every tag: Text {
+    if is_within(rules, direct, tag, steps) { is_supported(other_rules, other_direct, tag) }
+  }
+
+  decreases max(steps.count, 0)
+
+  support_is_closed(other_rules, other_direct)
+  if steps.count > 0 {
+    chain_carries_over(rules, direct, other_rules, other_direct, Steps { count: steps.count - 1 })
+  }
+}
+
+proof fn support_is_closed(implications: Implications, direct: [Text]) {
+  claim every tag in direct { is_supported(implications, direct, tag) }
+  claim every from: Text {
+    every to: Text {
+      if is_supported(implications, direct, from) and implications.has(from, to) {
+        is_supported(implications, direct, to)
+      }
+    }
+  }
+
+  prove every tag in direct { is_within(implications, direct, tag, Steps { count: 0 }) }
+  prove every from: Text {
+    every to: Text {
+      if is_supported(implications, direct, from) and implications.has(from, to) {
+        is_supported(implications, direct, to)
+      }
+    }
+  } by {
+    support_passes_on(implications, direct, from, to)
+  }
+}
+
+// Changing what `tag` implies makes no difference to an item that doesn't have it.
+pub proof fn unreached_change_is_harmless(
+  before: Implications,
+  after: Implications,
+  tag: Text,
+  direct: [Text],
+  tags: Set<Text>,
+) {
+  require is_closure(before, direct, tags), not tags.has(tag)
+  require every from: Text {
+    every to: Text { from == tag or after.has(from, to) == before.has(from, to) }
+  }
+
+  claim is_closure(after, direct, tags)
+
+  support_is_closed(before, direct)
+  support_is_closed(after, direct)
+  closed_set_has_all_supported(after, direct, tags)
+  support_carries_over(before, direct, after, direct)
+}
