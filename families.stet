@@ -18,10 +18,38 @@ fn Clash.new(family: Str, one: Text, other: Text) -> Clash {
 
 // Returns two of these tags that exclude each other, if there are any.
 pub fn find_clash(families: Families, tags: Set<Text>) -> Clash? {
+  claim (result is none) == is_consistent(families, tags)
+  claim if result is some(clash) {
+    clash.first < clash.second
+      and tags.has(clash.first)
+      and tags.has(clash.second)
+      and families.has(clash.first, clash.family)
+      and families.has(clash.second, clash.family)
+  }
+
   var first_seen = Map<Text, Text>()  // The tag that was met first in each family.
   for tag in tags {
+    invariant every name, seen in first_seen {
+      tags.has(seen) and not _rest.has(seen) and families.has(seen, name)
+    }
+
+    invariant every seen in tags {
+      every name: Text {
+        if not _rest.has(seen) and families.has(seen, name) { first_seen.get(name) == seen }
+      }
+    }
+
     names = families.get(tag) else continue
+    spec earlier = first_seen
     for family in names {
+      invariant every name: Text {
+        if names.has(name) and not _rest.has(name) {
+          first_seen.get(name) == tag and not earlier.has(name)
+        } else {
+          first_seen.get(name) == earlier.get(name)
+        }
+      }
+
       if first_seen.get(family) is some(other) { return Clash(family, tag, other) }
       first_seen[family] = tag
     }
@@ -37,12 +65,78 @@ pub fn find_clash_on_joining(
   joining: Set<Text>,
   tags: Set<Text>,
 ) -> Clash? {
+  claim if result is some(clash) {
+    clash.family == family
+      and clash.first < clash.second
+      and tags.has(clash.first)
+      and would_be_in(families, family, joining, clash.first)
+      and tags.has(clash.second)
+      and would_be_in(families, family, joining, clash.second)
+  }
+
+  claim (result is none) == has_one_at_most(families, family, joining, tags)
+
   var first_seen: Text? = none
   for tag in tags {
+    invariant if first_seen is some(seen) {
+      tags.has(seen) and not _rest.has(seen) and would_be_in(families, family, joining, seen)
+    }
+
+    invariant every seen in tags {
+      if not _rest.has(seen) and would_be_in(families, family, joining, seen) { first_seen == seen }
+    }
+
     if not joining.has(tag) and not families.has(tag, family) { continue }
     if first_seen is some(other) { return Clash(family, tag, other) }
     first_seen = tag
   }
 
   none
+}
+
+// Whether no two of these tags are in one family.
+pub spec fn is_consistent(families: Families, tags: Set<Text>) -> Bool {
+  every one in tags {
+    every other in tags {
+      every family: Text {
+        if families.has(one, family) and families.has(other, family) { one == other }
+      }
+    }
+  }
+}
+
+pub spec fn would_be_in(families: Families, family: Text, joining: Set<Text>, tag: Text) -> Bool {
+  joining.has(tag) or families.has(tag, family)
+}
+
+pub spec fn has_one_at_most(
+  families: Families,
+  family: Text,
+  joining: Set<Text>,
+  tags: Set<Text>,
+) -> Bool {
+  every one in tags {
+    every other in tags {
+      if would_be_in(families, family, joining, one)
+          and would_be_in(families, family, joining, other) {
+        one == other
+      }
+    }
+  }
+}
+
+// Whether no two tags of these two sets together are in one family.
+pub spec fn is_consistent_with(families: Families, tags: Set<Text>, more: Set<Text>) -> Bool {
+  every one: Text {
+    every other: Text {
+      every family: Text {
+        if (tags.has(one) or more.has(one))
+            and (tags.has(other) or more.has(other))
+            and families.has(one, family)
+            and families.has(other, family) {
+          one == other
+        }
+      }
+    }
+  }
 }

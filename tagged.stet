@@ -6,9 +6,12 @@
 
 pub module
 
-import ./families { Clash, Families, find_clash, find_clash_on_joining }
+import ./families {
+  Clash, Families, find_clash, find_clash_on_joining, is_consistent, is_consistent_with,
+  has_one_at_most,
+}
 import ./found
-import ./implications { Implications, closure, is_closure, unreached_change_is_harmless }
+import ./implications as implying { Implications, closure, is_closure, is_supported }
 import ./items { Item, Items }
 import ./query
 
@@ -23,6 +26,9 @@ pub type Collection<K: Key + Ordered + Copy + Owned> {
 }
   // An item has a tag exactly as long as one of its direct tags supports it.
   claim every _, item in @items.by_key { is_closure(@implied, item.direct, item.tags) }
+
+  // No item has two tags that exclude each other.
+  claim every _, item in @items.by_key { is_consistent(@families, item.tags) }
 
 // Why a change was refused: `item` would have had both `first` and `second`, which are in `family`.
 pub data Conflict<K> { item: K, family: Text, first: Text, second: Text }
@@ -129,6 +135,7 @@ pub fn Collection.untag(edit self, key: K, tag: Text) -> ignorable Bool {
 
   if not @has_direct_tag(key, tag) { return false }
   direct = @items.by_key[key].direct.filter(other => other != tag)
+  proof implying.less_supports_less(@implied, direct, @implied, @items.by_key[key].direct)
   @items.put(key, Item(@implied, direct))
   true
 }
@@ -148,7 +155,11 @@ pub fn Collection.imply(edit self, tag: Text, implied: Text) fails Conflict<K> {
 
   gained = closure(@implied, [implied])
   affected = @items.keys_with(tag)
-  for key in affected {
+  for at, key in affected {
+    invariant every done in affected[..at] {
+      is_consistent_with(@families, @items.by_key[done].tags, gained)
+    }
+
     tags = @items.by_key[key].tags.union(gained)
     if find_clash(@families, tags) is some(clash) { fail conflict(key, clash) }
   }
@@ -157,7 +168,15 @@ pub fn Collection.imply(edit self, tag: Text, implied: Text) fails Conflict<K> {
   prove every _, item in @items.by_key {
     if not item.tags.has(tag) { is_closure(@implied, item.direct, item.tags) }
   } by {
-    unreached_change_is_harmless(old @implied, @implied, tag, item.direct, item.tags)
+    implying.unreached_change_is_harmless(old @implied, @implied, tag, item.direct, item.tags)
+  }
+
+  prove every _, item in @items.by_key {
+    every each: Text {
+      if is_supported(@implied, item.direct, each) { item.tags.has(each) or gained.has(each) }
+    }
+  } by {
+    implying.gains_are_bounded(old @implied, @implied, tag, implied, item.direct)
   }
 
   @items.refresh(@implied, affected)
@@ -175,7 +194,15 @@ pub fn Collection.remove_implication(edit self, tag: Text, implied: Text) -> ign
   prove every _, item in @items.by_key {
     if not item.tags.has(tag) { is_closure(@implied, item.direct, item.tags) }
   } by {
-    unreached_change_is_harmless(old @implied, @implied, tag, item.direct, item.tags)
+    implying.unreached_change_is_harmless(old @implied, @implied, tag, item.direct, item.tags)
+  }
+
+  prove every _, item in @items.by_key {
+    every each: Text {
+      if is_supported(@implied, item.direct, each) { item.tags.has(each) }
+    }
+  } by {
+    implying.less_supports_less(@implied, item.direct, old @implied, item.direct)
   }
 
   @items.refresh(@implied, @items.keys_with(tag))
@@ -196,8 +223,19 @@ pub fn Collection.exclude(edit self, family: Text, tags: [Text]) fails Conflict<
   }
 
   joining = Set.of(tags)
-  for tag in tags {
-    for key in @items.keys_with(tag) {
+  for at, tag in tags {
+    invariant every _, item in @items.by_key {
+      if tags[..at].any(done => item.tags.has(done)) {
+        has_one_at_most(@families, family, joining, item.tags)
+      }
+    }
+
+    affected = @items.keys_with(tag)
+    for next, key in affected {
+      invariant every done in affected[..next] {
+        has_one_at_most(@families, family, joining, @items.by_key[done].tags)
+      }
+
       found = find_clash_on_joining(@families, family, joining, @items.by_key[key].tags)
       if found is some(clash) { fail conflict(key, clash) }
     }

@@ -151,3 +151,75 @@ pub proof fn unreached_change_is_harmless(
   closed_set_has_all_supported(after, direct, tags)
   support_carries_over(before, direct, after, direct)
 }
+
+// Taking away direct tags or implications never gives an item a tag.
+pub proof fn less_supports_less(
+  fewer: Implications,
+  kept: [Text],
+  implications: Implications,
+  direct: [Text],
+) {
+  require every tag in kept { direct.has(tag) }
+  require every from: Text {
+    every to: Text {
+      if fewer.has(from, to) { implications.has(from, to) }
+    }
+  }
+
+  claim every tag: Text {
+    if is_supported(fewer, kept, tag) { is_supported(implications, direct, tag) }
+  }
+
+  support_is_closed(implications, direct)
+  support_carries_over(fewer, kept, implications, direct)
+}
+
+// A new implication gives an item nothing but what `implied` already led to.
+pub proof fn gains_are_bounded(
+  before: Implications,
+  after: Implications,
+  tag: Text,
+  implied: Text,
+  direct: [Text],
+) {
+  require after.is_after_adding(before, tag, implied)
+  claim every each: Text {
+    if is_supported(after, direct, each) {
+      is_supported(before, direct, each) or is_supported(before, [implied], each)
+    }
+  }
+
+  prove every steps: Steps {
+    every each: Text {
+      if is_within(after, direct, each, steps) {
+        is_supported(before, direct, each) or is_supported(before, [implied], each)
+      }
+    }
+  } by {
+    chain_gains_are_bounded(before, after, tag, implied, direct, steps)
+  }
+}
+
+proof fn chain_gains_are_bounded(
+  before: Implications,
+  after: Implications,
+  tag: Text,
+  implied: Text,
+  direct: [Text],
+  steps: Steps,
+) {
+  require after.is_after_adding(before, tag, implied)
+  claim every each: Text {
+    if is_within(after, direct, each, steps) {
+      is_supported(before, direct, each) or is_supported(before, [implied], each)
+    }
+  }
+
+  decreases max(steps.count, 0)
+
+  support_is_closed(before, direct)
+  support_is_closed(before, [implied])
+  if steps.count > 0 {
+    chain_gains_are_bounded(before, after, tag, implied, direct, Steps { count: steps.count - 1 })
+  }
+}
