@@ -106,9 +106,12 @@ pub fn Collection.tag(edit self, key: K, tags: [Text]) fails Conflict<K> {
     }
   }
 
-  var direct = copy tags
-  if @items.by_key.get(key) is some(item) { direct.extend(item.direct) }
-  @set_tags(key, direct)
+  claim if fails { identical(self, old self) }
+  claim if fails Conflict(refusal) {
+    refusal.item == key and @is_clash(refusal, tags + @direct_list(key))
+  }
+
+  @set_tags(key, tags + @direct_list(key))
 }
 
 // Replaces an item's direct tags, and adds the item if it's new. It's the way to swap a tag for one
@@ -119,7 +122,11 @@ pub fn Collection.set_tags(edit self, key: K, tags: [Text]) fails Conflict<K> {
     every tag: Text { @has_direct_tag(key, tag) == tags.has(tag) }
   }
 
+  claim if fails { identical(self, old self) }
+  claim if fails Conflict(refusal) { refusal.item == key and @is_clash(refusal, tags) }
+
   item = Item(@implied, Set.of(tags).into_list())
+  proof implying.less_supports_less(@implied, item.direct, @implied, tags)
   if find_clash(@families, item.tags) is some(clash) { fail conflict(key, clash) }
   @items.put(key, item)
 }
@@ -152,6 +159,15 @@ pub fn Collection.remove(edit self, key: K) -> ignorable Bool {
 pub fn Collection.imply(edit self, tag: Text, implied: Text) fails Conflict<K> {
   claim @has_same_direct_tags(old self) and identical(@families, old @families)
   claim if succeeds { @implied.is_after_adding(old @implied, tag, implied) }
+  claim if fails { identical(self, old self) }
+  claim if fails Conflict(refusal) {
+    @has_tag(refusal.item, tag)
+      and refusal.first < refusal.second
+      and every each in [refusal.first, refusal.second] {
+        @families.has(each, refusal.family)
+          and (@has_tag(refusal.item, each) or is_supported(@implied, [implied], each))
+      }
+  }
 
   gained = closure(@implied, [implied])
   affected = @items.keys_with(tag)
@@ -222,6 +238,15 @@ pub fn Collection.exclude(edit self, family: Text, tags: [Text]) fails Conflict<
     }
   }
 
+  claim if fails { identical(self, old self) }
+  claim if fails Conflict(refusal) {
+    refusal.family == family
+      and refusal.first < refusal.second
+      and every tag in [refusal.first, refusal.second] {
+        @has_tag(refusal.item, tag) and (tags.has(tag) or @families.has(tag, family))
+      }
+  }
+
   joining = Set.of(tags)
   for at, tag in tags {
     invariant every _, item in @items.by_key {
@@ -262,6 +287,11 @@ pub fn Collection.remove_from_family(edit self, family: Text, tag: Text) -> igno
   @families.remove(tag, family)
 }
 
+// Returns an item's direct tags as they're stored, or no tags if there's no such item.
+fn Collection.direct_list(self, key: K) -> List<Text> {
+  if @items.by_key.get(key) is some(item) { item.direct } else { [] }
+}
+
 // The claims above are written in terms of these definitions, which are never compiled.
 
 pub spec fn Collection.is_match(self, key: K, wanted: Query) -> Bool {
@@ -280,5 +310,12 @@ pub spec fn Collection.has_same_direct_tags(self, before: Collection<K>) -> Bool
   every key: K {
     @has(key) == before.has(key)
       and every tag: Text { @has_direct_tag(key, tag) == before.has_direct_tag(key, tag) }
+  }
+}
+
+// Whether a refusal names two tags of one family that an item with these direct tags would have.
+pub spec fn Collection.is_clash(self, refusal: Conflict<K>, direct: [Text]) -> Bool {
+  refusal.first < refusal.second and every tag in [refusal.first, refusal.second] {
+    @families.has(tag, refusal.family) and is_supported(@implied, direct, tag)
   }
 }
