@@ -9,5 +9,7 @@ pub fn Found.count(self, tag: Str) -> Int { @counts.get(tag) else 0 }
 
 // Returns the counts with the largest first, and ties in the order of their tags.
 pub fn Found.ranked_counts(self) -> List<(Text, Int)> {
-  @counts.map((tag, count) => (tag, count)).sorted_by(((tag, count)) => (-count, tag[..]))
+  var ranked = @counts.map((tag, count) => (tag, count))
+  ranked.sort_with((a, b) => if a.1 == b.1 { a.0 < b.0 } else { a.1 > b.1 })
+  ranked
 }

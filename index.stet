@@ -90,7 +90,7 @@ fn cover<K: Key + Copy + Owned>(index: Index<K>, query: Query) -> List<Text>? {
     :tag(tag) => [tag]
     :all_of(parts) => {
       options = parts.filter_map(part => cover(index, part))
-      try options.min_by(tags => tags.sum(tag => index.get(tag)?.size else 0))
+      try options.min_by(tags => tags.sum(tag => i128(index.get(tag)?.size else 0)))
     }
     :any_of(parts) => {
       var tags = List<Text>()

@@ -98,6 +98,7 @@ pub fn Items.keys_with(self, tag: Str) -> List<K> {
 
 // Returns each tag that any of these items has, with the number of them that have it.
 pub fn Items.count_tags(self, keys: [K]) -> Map<Text, Int> {
+  proved require every key in keys { @by_key.has(key) }
   claim every tag: Text {
     (result.get(tag) else 0) == keys.count(key => @has_tag(key, tag))
   }

@@ -17,3 +17,32 @@ pub proof fn count_is_narrowed_size(collection: Collection<Int>, query: Query, t
   prove every key: Int { kept.has(key) == narrow.has(key) }
   same_members_sorted(kept, narrow, (a, b) => a < b)
 }
+
+// A generic function is proved for the types that it's called with, so these make every call with
+// both of the usual kinds of key.
+pub fn call_with_int_keys(edit collection: Collection<Int>, key: Int, tag: Text, query: Query) {
+  call_everything(edit collection, key, tag, query)
+}
+
+pub fn call_with_text_keys(edit collection: Collection<Text>, key: Text, tag: Text, query: Query) {
+  call_everything(edit collection, key, tag, query)
+}
+
+fn call_everything<K: Key + Ordered + Copy + Owned>(
+  edit collection: Collection<K>,
+  key: K,
+  tag: Text,
+  query: Query,
+) {
+  collection.tag(key, [tag])
+  collection.set_tags(key, [tag])
+  collection.imply(tag, tag)
+  collection.exclude(tag, [tag])
+  _ = collection.tags(key)
+  _ = collection.direct_tags(key)
+  _ = collection.search(query)
+  collection.remove_from_family(tag, tag)
+  collection.remove_implication(tag, tag)
+  collection.untag(key, tag)
+  collection.remove(key)
+}

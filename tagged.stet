@@ -6,6 +6,9 @@
 
 pub module
 
+// Each lookup by a key from the index has to be proved to find its item.
+must only panic explicitly
+
 import ./families {
   Clash, Families, find_clash, find_clash_on_joining, is_consistent, is_consistent_with,
   has_one_at_most,
@@ -63,11 +66,21 @@ pub fn Collection.has_direct_tag(self, key: K, tag: Text) -> Bool {
 
 // Returns an item's direct and implied tags in ascending order, or none if there's no such item.
 pub fn Collection.tags(self, key: K) -> List<Text>? {
+  claim (result is not none) == @has(key)
+  claim if result is some(listed) {
+    every tag: Text { listed.has(tag) == @has_tag(key, tag) }
+  }
+
   (try @items.by_key.get(key)).tags.keys().sorted()
 }
 
 // Returns an item's direct tags in ascending order, or none if there's no such item.
 pub fn Collection.direct_tags(self, key: K) -> List<Text>? {
+  claim (result is not none) == @has(key)
+  claim if result is some(listed) {
+    every tag: Text { listed.has(tag) == @has_direct_tag(key, tag) }
+  }
+
   (try @items.by_key.get(key)).direct.sorted()
 }
 
@@ -222,6 +235,12 @@ pub fn Collection.remove_implication(edit self, tag: Text, implied: Text) -> ign
   }
 
   @items.refresh(@implied, @items.keys_with(tag))
+
+  // No item has gained a tag, so none can have a clash.
+  prove every key, item in @items.by_key {
+    (old @items).by_key.get(key) is some(was) and every each in item.tags { was.tags.has(each) }
+  }
+
   true
 }
 
