@@ -109,6 +109,7 @@ pub spec fn would_be_in(families: Families, family: Text, joining: Set<Text>, ta
   joining.has(tag) or families.has(tag, family)
 }
 
+// Whether at most one of these tags would be in `family` once `joining` had been added to it.
 pub spec fn has_one_at_most(
   families: Families,
   family: Text,

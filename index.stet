@@ -94,18 +94,14 @@ fn cover<K: Key + Copy + Owned>(index: Index<K>, query: Query) -> List<Text>? {
     }
     :any_of(parts) => {
       var tags = List<Text>()
-      for at, part in parts {
-        invariant every done in parts[..at] { covers(tags, done) }
-
-        tags.append(try cover(index, part))
-      }
-
+      for part in parts { tags.append(try cover(index, part)) }
       tags
     }
     :none_of(_) => none
   }
 }
 
+// Whether every item that could match the query has one of these tags.
 spec fn covers(tags: [Text], query: Query) -> Bool {
   every held: Set<Text> {
     if query.is_met_by(held) {

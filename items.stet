@@ -16,6 +16,7 @@ pub type Items<K: Key + Ordered + Copy + Owned> {
   pub readonly by_key: Map<K, Item>,
   index: Index<K>,
 }
+  // The index is never out of date.
   claim every tag: Text {
     every key: K { @index.has(tag, key) == @has_tag(key, tag) }
   }
@@ -76,17 +77,7 @@ pub fn Items.matching(self, query: Query) -> List<K> {
     every j in 0..i { possible[j] != possible[i] }
   }
 
-  var keys = possible.filter(key => query.matches(@by_key[key].tags))
-  prove every i in 0..keys.size {
-    every j in 0..i { keys[j] != keys[i] }
-  }
-
-  keys.sort()
-  prove every i in 0..keys.size {
-    every j in 0..i { keys[j] != keys[i] }
-  }
-
-  keys
+  possible.filter(key => query.matches(@by_key[key].tags)).sorted()
 }
 
 // Returns the keys of the items that have a tag, in ascending order.

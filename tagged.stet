@@ -95,11 +95,13 @@ pub fn Collection.family_members(self) -> List<(Text, Text)> {
 // Finds the items that match a query, and counts their tags. It treats direct and implied tags
 // alike.
 pub fn Collection.search(self, wanted: Query) -> Found<K> {
+  // The keys are those of the matching items, each once.
   claim every key: K { result.keys.has(key) == @is_match(key, wanted) }
   claim every i in 0..result.keys.size {
     every j in 0..i { result.keys[j] < result.keys[i] }
   }
 
+  // proved.stet goes on to show that a count is the size of the narrowed query.
   claim every tag: Text {
     result.count(tag) == result.keys.count(key => @has_tag(key, tag))
   }
@@ -194,12 +196,15 @@ pub fn Collection.imply(edit self, tag: Text, implied: Text) fails Conflict<K> {
   }
 
   @implied.add(tag, implied)
+
+  // Only the items that have `tag` need to be refreshed.
   prove every _, item in @items.by_key {
     if not item.tags.has(tag) { is_closure(@implied, item.direct, item.tags) }
   } by {
     implying.unreached_change_is_harmless(old @implied, @implied, tag, item.direct, item.tags)
   }
 
+  // No item gains more than the tags that were checked above.
   prove every _, item in @items.by_key {
     every each: Text {
       if is_supported(@implied, item.direct, each) { item.tags.has(each) or gained.has(each) }
@@ -220,6 +225,8 @@ pub fn Collection.remove_implication(edit self, tag: Text, implied: Text) -> ign
 
   if not @implied.has(tag, implied) { return false }
   @implied.remove(tag, implied)
+
+  // Only the items that have `tag` need to be refreshed.
   prove every _, item in @items.by_key {
     if not item.tags.has(tag) { is_closure(@implied, item.direct, item.tags) }
   } by {

@@ -17,8 +17,6 @@ proof fn support_passes_on(implications: Implications, direct: [Text], from: Tex
     if is_within(implications, direct, from, steps) {
       is_within(implications, direct, to, Steps { count: max(steps.count, 0) + 1 })
     }
-  } by {
-    prove is_within(implications, direct, from, Steps { count: max(steps.count, 0) })
   }
 }
 
@@ -119,7 +117,6 @@ proof fn support_is_closed(implications: Implications, direct: [Text]) {
     }
   }
 
-  prove every tag in direct { is_within(implications, direct, tag, Steps { count: 0 }) }
   prove every from: Text {
     every to: Text {
       if is_supported(implications, direct, from) and implications.has(from, to) {
@@ -147,7 +144,6 @@ pub proof fn unreached_change_is_harmless(
   claim is_closure(after, direct, tags)
 
   support_is_closed(before, direct)
-  support_is_closed(after, direct)
   closed_set_has_all_supported(after, direct, tags)
   support_carries_over(before, direct, after, direct)
 }
@@ -170,7 +166,6 @@ pub proof fn less_supports_less(
     if is_supported(fewer, kept, tag) { is_supported(implications, direct, tag) }
   }
 
-  support_is_closed(implications, direct)
   support_carries_over(fewer, kept, implications, direct)
 }
 
@@ -218,7 +213,6 @@ proof fn chain_gains_are_bounded(
   decreases max(steps.count, 0)
 
   support_is_closed(before, direct)
-  support_is_closed(before, [implied])
   if steps.count > 0 {
     chain_gains_are_bounded(before, after, tag, implied, direct, Steps { count: steps.count - 1 })
   }
