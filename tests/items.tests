@@ -34,3 +34,15 @@ test "any text is a tag, and is compared exactly" {
   expect issues.has_tag(1, "") and issues.has_tag(1, "naïve 🐕")
   expect not issues.has_tag(1, "dog") and not issues.has_tag(2, "Dog")
 }
+
+data Ticket { project: Text, number: Int }
+
+Ticket is Ordered
+
+test "a key can be a record" {
+  var issues = Collection<Ticket>.new()
+  web = Ticket { project: "web", number: 1 }
+  app = Ticket { project: "app", number: 2 }
+  for ticket in [web, app] { issues.tag(ticket, ["bug"]) }
+  expect issues.search(:tag("bug")).keys == [app, web]
+}
