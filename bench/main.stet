@@ -1,6 +1,13 @@
-// Times each call on a made-up photo library. The argument is the number of photos.
+// Times each call on a made-up photo library. The argument is the number of photos, which is a
+// million by default.
 
 import tagged { Collection, Query }
+
+type BadArguments {}
+
+BadArguments is Shown {
+  fn text(self) -> LogLine { "expected the number of photos, or no arguments" }
+}
 
 fn timed(label: Str, work: fn() -> Int fails tagged.Conflict<Int>) {
   start = Clock.monotonic()
@@ -26,7 +33,12 @@ fn fill(edit photos: Collection<Int>, size: Int) {
 }
 
 fn main() {
-  size = Env.args().first()?.to_int() else 100_000
+  size = match Env.args() {
+    [] => 1_000_000
+    [count] if count.to_int() is some(number) => number
+    else => fail BadArguments {}
+  }
+
   var photos = Collection<Int>.new()
   timed("tag every photo", () => {
     fill(edit photos, size)
