@@ -48,6 +48,11 @@ fn conflict<K: Copy + Owned>(item: K, clash: Clash) -> Conflict<K> {
 
 pub fn Collection.new() -> Collection<K> {
   claim every key: K { not result.has(key) }
+  claim every tag: Text {
+    every other: Text {
+      not result.implied.has(tag, other) and not result.families.has(tag, other)
+    }
+  }
 
   Collection { items: Items<K>.new(), implied: Implications.new(), families: Families.new() }
 }
