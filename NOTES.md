@@ -12,3 +12,13 @@
 4. A search gives every item that matches my query, once, and no others.
 5. The count beside a tag is the number of items that I get if I narrow the query by that tag.
 6. Changing one item's tags leaves the other items alone, and changing a rule never changes which tags I attached.
+
+## Other rules that a user would notice
+- Any text is a tag or a family's name, even an empty one. They're compared exactly, so "Dog" and "dog" differ.
+- Tags needn't be declared. One that no item has matches nothing.
+- An item stays when its last tag is detached, and then matches queries such as "not dog".
+- Repeating a tagging, an implication or a family's member is accepted, and changes nothing.
+- A tag may be in several families. Two tags exclude each other only if they share one.
+- `remove_implication` withdraws only what was declared, and not a chain that has the same effect.
+- If several items stand in a change's way, the refusal names one of them. For an implication, it's the one with the least key.
+- `ranked_counts` puts tags with equal counts in ascending order.
