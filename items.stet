@@ -83,6 +83,9 @@ pub fn Items.matching(self, query: Query) -> List<K> {
 // Returns the keys of the items that have a tag, in ascending order.
 pub fn Items.keys_with(self, tag: Str) -> List<K> {
   claim every key: K { result.has(key) == @has_tag(key, tag) }
+  claim every i in 0..result.size {
+    every j in 0..i { result[j] <= result[i] }
+  }
 
   if @index.get(tag) is some(keys) { keys.keys().sorted() } else { [] }
 }

@@ -175,7 +175,8 @@ pub fn Collection.remove(edit self, key: K) -> ignorable Bool {
   @items.remove(key)
 }
 
-// Declares that every item with `tag` also has `implied`, now and later.
+// Declares that every item with `tag` also has `implied`, now and later. If several items stand in
+// the way, the Conflict names the one with the least key.
 pub fn Collection.imply(edit self, tag: Text, implied: Text) fails Conflict<K> {
   claim @has_same_direct_tags(old self) and identical(@families, old @families)
   claim if succeeds { @implied.is_after_adding(old @implied, tag, implied) }
@@ -189,11 +190,24 @@ pub fn Collection.imply(edit self, tag: Text, implied: Text) fails Conflict<K> {
       }
   }
 
+  // Of the items that stand in the way, it names the one with the least key.
+  claim if fails Conflict(refusal) {
+    every key: K {
+      if key < refusal.item and @has_tag(key, tag) { @has_room_for(key, implied) }
+    }
+  }
+
   gained = closure(@implied, [implied])
   affected = @items.keys_with(tag)
   for at, key in affected {
     invariant every done in affected[..at] {
       is_consistent_with(@families, @items.by_key[done].tags, gained)
+    }
+
+    invariant every done in affected[..at] { @has_room_for(done, implied) }
+
+    prove every other: K {
+      if other < key and @has_tag(other, tag) { affected[..at].has(other) }
     }
 
     tags = @items.by_key[key].tags.union(gained)
@@ -348,5 +362,21 @@ pub spec fn Collection.has_same_direct_tags(self, before: Collection<K>) -> Bool
 pub spec fn Collection.is_clash(self, refusal: Conflict<K>, direct: [Text]) -> Bool {
   refusal.first < refusal.second and every tag in [refusal.first, refusal.second] {
     @families.has(tag, refusal.family) and is_supported(@implied, direct, tag)
+  }
+}
+
+// Whether an item could be given a tag, and all that it implies, with no two tags in one family.
+pub spec fn Collection.has_room_for(self, key: K, added: Text) -> Bool {
+  every one: Text {
+    every other: Text {
+      every family: Text {
+        if (@has_tag(key, one) or is_supported(@implied, [added], one))
+            and (@has_tag(key, other) or is_supported(@implied, [added], other))
+            and @families.has(one, family)
+            and @families.has(other, family) {
+          one == other
+        }
+      }
+    }
   }
 }

@@ -53,6 +53,23 @@ test "an implication that clashes is refused, and changes no item" {
   expect issues.tags(0) == ["bug"] and issues.implications() == [("wontfix", "closed")]
 }
 
+test "a refused implication names the least key in its way, in whatever order items came" {
+  var issues = tracker()
+  keys: List<Int> = each([-5, 3, 10], [10, 3, -5], [3, -5, 10])
+  for key in keys { issues.tag(key, ["stale", "open"]) }
+  issues.tag(-9, ["stale"])
+  expect issues.imply("stale", "closed") fails Conflict { item: -5, .. }
+  issues.remove(-5)
+  expect issues.imply("stale", "closed") fails Conflict { item: 3, .. }
+}
+
+test "the least Text key is the first in the order of bytes" {
+  var photos = Collection<Text>.new()
+  photos.exclude("setting", ["indoors", "outdoors"])
+  for key in ["b.jpg", "a.jpg", "Z9.jpg", "Z10.jpg"] { photos.tag(key, ["cat", "outdoors"]) }
+  expect photos.imply("cat", "indoors") fails Conflict { item: "Z10.jpg", .. }
+}
+
 test "an implication is checked against items that have its tag by implication" {
   var issues = tracker()
   expect issues.imply("closed", "open") fails Conflict { item: 2, .. }

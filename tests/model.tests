@@ -41,8 +41,8 @@ fn Model.tags_in(self, key: Int, family: Family) -> List<Tag> {
   @tags(key).filter(tag => @members.has((family, tag)))
 }
 
-fn Model.is_allowed(self) -> Bool {
-  @keys.all(key => Family.all.all(family => @tags_in(key, family).size <= 1))
+fn Model.keys_with_clashes(self) -> List<Int> {
+  @keys.keys().filter(key => Family.all.any(family => @tags_in(key, family).size > 1))
 }
 
 fn Model.after(take self, step: Step) -> Model {
@@ -111,10 +111,11 @@ fn take_step(edit real: Collection<Int>, edit model: Model, step: Step) {
     clashing = names(proposed.tags_in(refusal.item, family))
     expect clashing.has(refusal.first) and clashing.has(refusal.second)
     expect refusal.first < refusal.second
+    if step is :imply(_, _) { expect proposed.keys_with_clashes().min() == refusal.item }
     return
   }
 
-  expect proposed.is_allowed()
+  expect proposed.keys_with_clashes() == []
   if answer is some(was_removed) { expect was_removed == (proposed != model) }
   model = proposed
 }
