@@ -61,7 +61,7 @@ The proofs are checked for Int and Text keys.
 - A refused change leaves everything as it was. Its Conflict names an item, and two tags of one family that the change would have left it with, so nothing harmless is refused.
 - An accepted change does what the table says to the direct tags or the rules, and changes no other direct tag or rule.
 - A search gives every matching item once, in order, and no others.
-- Each count is the number of the result's items that have the tag. That it equals the size of the narrowed query is proved for Int keys.
+- Each count is the number of the result's items that have the tag. It equals the size of the narrowed query.
 - No lookup or index in the package can panic.
 
 ## What's only tested

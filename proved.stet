@@ -3,7 +3,11 @@
 import ./tagged { Collection, Query }
 
 // Each count is the size of the narrowed query.
-pub proof fn count_is_narrowed_size(collection: Collection<Int>, query: Query, tag: Text) {
+pub proof fn count_is_narrowed_size<K: Key + Ordered + Copy + Owned>(
+  collection: Collection<K>,
+  query: Query,
+  tag: Text,
+) {
   claim collection.search(query).count(tag) == collection.search(query.narrowed(tag)).keys.size
 
   wide = collection.search(query).keys
@@ -14,7 +18,7 @@ pub proof fn count_is_narrowed_size(collection: Collection<Int>, query: Query, t
     every j in 0..i { kept[j] < kept[i] }
   }
 
-  prove every key: Int { kept.has(key) == narrow.has(key) }
+  prove every key: K { kept.has(key) == narrow.has(key) }
   same_members_sorted(kept, narrow, (a, b) => a < b)
 }
 
@@ -34,6 +38,9 @@ fn call_everything<K: Key + Ordered + Copy + Owned>(
   tag: Text,
   query: Query,
 ) {
+  // A generic law is also proved only for the types that it's used with.
+  proof count_is_narrowed_size(collection, query, tag)
+
   collection.tag(key, [tag])
   collection.set_tags(key, [tag])
   collection.imply(tag, tag)

@@ -66,6 +66,17 @@ test "each count is the size of the narrowed query" {
   expect album().search(query).count(tag) == keys(query.narrowed(tag)).size
 }
 
+test "with Text keys too, as in the README" {
+  var photos = Collection<Text>.new()
+  photos.imply("terrier", "dog")
+  photos.tag("tom.jpg", ["cat", "outdoors"])
+  photos.tag("rex.jpg", ["terrier", "outdoors"])
+  photos.tag("nap.jpg", ["dog", "indoors"])
+  pets = Query.any_of([:tag("dog"), :tag("cat")])
+  expect photos.search(pets).count("outdoors") == 2
+  expect photos.search(pets.narrowed("outdoors")).keys == ["rex.jpg", "tom.jpg"]
+}
+
 test "narrowing doesn't deepen a query" {
   expect Query.tag("a").narrowed("b").narrowed("c") == :all_of([:tag("a"), :tag("b"), :tag("c")])
 }
