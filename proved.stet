@@ -47,7 +47,7 @@ fn call_everything<K: Key + Ordered + Copy + Owned>(
   collection.exclude(tag, [tag])
   _ = collection.tags(key)
   _ = collection.direct_tags(key)
-  _ = collection.search(query)
+  _ = collection.search(query).ranked_counts()
   collection.remove_from_family(tag, tag)
   collection.remove_implication(tag, tag)
   collection.untag(key, tag)

@@ -143,6 +143,15 @@ fn expect_same_search(real: Collection<Int>, model: Model, filter: Filter) {
     expect found.count(tag.name) == kept.size and found.counts.has(tag.name) == (kept.size > 0)
     expect real.search(filter.query().narrowed(tag.name)).keys == kept
   }
+
+  var ranked = List<(Text, Int)>()
+  for count in reverse 1..keys.size + 1 {
+    for tag in Tag.all {
+      if keys.count(key => model.tags(key).has(tag)) == count { ranked.push((tag.name, count)) }
+    }
+  }
+
+  expect found.ranked_counts() == ranked
 }
 
 test "it agrees with the model" (steps: List<Step>, filter: Filter) {

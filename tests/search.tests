@@ -54,6 +54,15 @@ test "counts cover implied tags, and count an item once" {
   expect found.ranked_counts() == [("dog", 3), ("terrier", 2), ("beach", 1), ("cat", 1)]
 }
 
+test "tags with equal counts are ranked in ascending order, however they were attached" {
+  var photos = Collection<Int>.new()
+  tied: List<Text> = each(["Z", "a", "b"], ["b", "a", "Z"], ["a", "Z", "b"])
+  photos.tag(1, tied + ["y", "x"])
+  photos.tag(2, ["y", "x", "A"])
+  expect photos.search(:all_of([])).ranked_counts()
+    == [("x", 2), ("y", 2), ("A", 1), ("Z", 1), ("a", 1), ("b", 1)]
+}
+
 test "a tag that would keep nothing counts 0, and isn't listed" {
   found = album().search(:tag("terrier"))
   expect found.count("cat") == 0 and not found.counts.has("cat")
