@@ -45,6 +45,8 @@ fn call_everything<K: Key + Ordered + Copy + Owned>(
   collection.set_tags(key, [tag])
   collection.imply(tag, tag)
   collection.exclude(tag, [tag])
+  _ = collection.implications()
+  _ = collection.family_members()
   _ = collection.tags(key)
   _ = collection.direct_tags(key)
   _ = collection.search(query).ranked_counts()

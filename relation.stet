@@ -38,9 +38,33 @@ pub fn Relation.remove(edit self, name: Str, value: read V) -> ignorable Bool {
 
 // Returns every link, in no particular order.
 pub fn Relation.pairs(self) -> List<(Text, V)> {
+  claim every name: Text {
+    every value: V { result.has((name, value)) == @has(name, value) }
+  }
+
+  claim result.all_distinct(pair => pair)
+
   var pairs = List<(Text, V)>()
   for name, values in @links {
-    for value in values { pairs.push((name, value)) }
+    invariant pairs.all_distinct(pair => pair)
+    invariant every from: Text {
+      every to: V {
+        pairs.has((from, to)) == (@has(from, to) and not _rest.has(from))
+      }
+    }
+
+    spec earlier = pairs
+    for value in values {
+      invariant pairs.all_distinct(pair => pair)
+      invariant every from: Text {
+        every to: V {
+          pairs.has((from, to))
+            == (earlier.has((from, to)) or (from == name and values.has(to) and not _rest.has(to)))
+        }
+      }
+
+      pairs.push((name, value))
+    }
   }
 
   pairs

@@ -33,6 +33,9 @@ pub type Collection<K: Key + Ordered + Copy + Owned> {
   // No item has two tags that exclude each other.
   claim every _, item in @items.by_key { is_consistent(@families, item.tags) }
 
+  // A tag that's attached twice is kept once.
+  claim every _, item in @items.by_key { item.direct.all_distinct(tag => tag) }
+
 // Why a change was refused: `item` would have had both `first` and `second`, which are in `family`.
 pub data Conflict<K> { item: K, family: Text, first: Text, second: Text }
 
@@ -76,6 +79,8 @@ pub fn Collection.tags(self, key: K) -> List<Text>? {
     every tag: Text { listed.has(tag) == @has_tag(key, tag) }
   }
 
+  claim if result is some(listed) { listed.strictly_sorted((a, b) => a < b) }
+
   (try @items.by_key.get(key)).tags.keys().sorted()
 }
 
@@ -86,14 +91,30 @@ pub fn Collection.direct_tags(self, key: K) -> List<Text>? {
     every tag: Text { listed.has(tag) == @has_direct_tag(key, tag) }
   }
 
+  claim if result is some(listed) { listed.strictly_sorted((a, b) => a < b) }
+
   (try @items.by_key.get(key)).direct.sorted()
 }
 
 // Returns each declared implication as (tag, implied tag), in ascending order.
-pub fn Collection.implications(self) -> List<(Text, Text)> { @implied.pairs().sorted() }
+pub fn Collection.implications(self) -> List<(Text, Text)> {
+  claim every tag: Text {
+    every implied: Text { result.has((tag, implied)) == @has_implication(tag, implied) }
+  }
+
+  claim result.strictly_sorted((a, b) => a < b)
+
+  @implied.pairs().sorted()
+}
 
 // Returns each family's members as (family, tag), in ascending order.
 pub fn Collection.family_members(self) -> List<(Text, Text)> {
+  claim every family: Text {
+    every tag: Text { result.has((family, tag)) == @has_member(family, tag) }
+  }
+
+  claim result.strictly_sorted((a, b) => a < b)
+
   @families.pairs().map(((tag, family)) => (family, tag)).sorted()
 }
 
@@ -338,6 +359,14 @@ fn Collection.direct_list(self, key: K) -> List<Text> {
 }
 
 // The claims above are written in terms of these definitions, which are never compiled.
+
+pub spec fn Collection.has_implication(self, tag: Text, implied: Text) -> Bool {
+  @implied.has(tag, implied)
+}
+
+pub spec fn Collection.has_member(self, family: Text, tag: Text) -> Bool {
+  @families.has(tag, family)
+}
 
 pub spec fn Collection.is_match(self, key: K, wanted: Query) -> Bool {
   @items.by_key.get(key) is some(item) and wanted.is_met_by(item.tags)
