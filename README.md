@@ -52,7 +52,7 @@ A key can be of any ordered type that a Map accepts, such as Int or Text. A tag 
 
 A Query is `:tag(name)`, or `:all_of(parts)`, `:any_of(parts)` or `:none_of(parts)` for and, or and not. `:all_of([])` matches everything, and `query.narrowed(tag)` is the query and that tag.
 
-A Collection lives in memory. To save one, write out its rules and each item's direct tags, and replay them in any order.
+A Collection lives in memory. To save one, write out `implications()`, `family_members()` and the `direct_tags` of each key in `search(:all_of([]))`, even if it has none. Replay them in any order, with `imply`, `exclude` and `tag`.
 
 ## What's proved
 The proofs are checked for Int and Text keys.

@@ -1,6 +1,8 @@
 // Laws that span several calls. The package's users can't import this file.
 
-import ./tagged { Collection, Query }
+part proofs/replay
+
+import ./tagged { Collection, Query, implied_is_in_whole, part_has_fewer_tags, part_supports_less }
 
 // Each count is the size of the narrowed query.
 pub proof fn count_is_narrowed_size<K: Key + Ordered + Copy + Owned>(

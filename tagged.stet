@@ -6,6 +6,8 @@
 
 pub module
 
+part proofs/tagged
+
 // Each lookup by a key from the index has to be proved to find its item.
 must only panic explicitly
 
@@ -148,11 +150,11 @@ pub fn Collection.tag(edit self, key: K, tags: [Text]) fails Conflict<K> {
   }
 
   claim if fails { identical(self, old self) }
-  claim if fails Conflict(refusal) {
-    refusal.item == key and @is_clash(refusal, tags + @direct_list(key))
-  }
+  claim if fails Conflict(refusal) { refusal.item == key and @is_clash_on_adding(refusal, tags) }
 
-  @set_tags(key, tags + @direct_list(key))
+  direct = tags + @direct_list(key)
+  proof implying.support_splits(@implied, direct, tags, @direct_list(key))
+  @set_tags(key, direct)
 }
 
 // Replaces an item's direct tags, and adds the item if it's new. It's the way to swap a tag for one
@@ -203,12 +205,7 @@ pub fn Collection.imply(edit self, tag: Text, implied: Text) fails Conflict<K> {
   claim if succeeds { @implied.is_after_adding(old @implied, tag, implied) }
   claim if fails { identical(self, old self) }
   claim if fails Conflict(refusal) {
-    @has_tag(refusal.item, tag)
-      and refusal.first < refusal.second
-      and every each in [refusal.first, refusal.second] {
-        @families.has(each, refusal.family)
-          and (@has_tag(refusal.item, each) or is_supported(@implied, [implied], each))
-      }
+    @has_tag(refusal.item, tag) and @is_clash_on_adding(refusal, [implied])
   }
 
   // Of the items that stand in the way, it names the one with the least key.
@@ -391,6 +388,14 @@ pub spec fn Collection.has_same_direct_tags(self, before: Collection<K>) -> Bool
 pub spec fn Collection.is_clash(self, refusal: Conflict<K>, direct: [Text]) -> Bool {
   refusal.first < refusal.second and every tag in [refusal.first, refusal.second] {
     @families.has(tag, refusal.family) and is_supported(@implied, direct, tag)
+  }
+}
+
+// Whether a refusal names two tags of one family that its item would have if it were given these.
+pub spec fn Collection.is_clash_on_adding(self, refusal: Conflict<K>, added: [Text]) -> Bool {
+  refusal.first < refusal.second and every tag in [refusal.first, refusal.second] {
+    @families.has(tag, refusal.family)
+      and (@has_tag(refusal.item, tag) or is_supported(@implied, added, tag))
   }
 }
 

@@ -9,7 +9,7 @@ spec fn is_closed(implications: Implications, tags: Set<Text>) -> Bool {
   }
 }
 
-proof fn support_passes_on(implications: Implications, direct: [Text], from: Text, to: Text) {
+pub proof fn support_passes_on(implications: Implications, direct: [Text], from: Text, to: Text) {
   require is_supported(implications, direct, from), implications.has(from, to)
   claim is_supported(implications, direct, to)
 
@@ -55,7 +55,7 @@ proof fn closed_set_has_all_within(
 
 // Support under one set of direct tags and implications is support under another, if the second
 // supports the first one's direct tags, and has each implication that they reach.
-proof fn support_carries_over(
+pub proof fn support_carries_over(
   rules: Implications,
   direct: [Text],
   other_rules: Implications,
@@ -215,5 +215,46 @@ proof fn chain_gains_are_bounded(
   support_is_closed(before, direct)
   if steps.count > 0 {
     chain_gains_are_bounded(before, after, tag, implied, direct, Steps { count: steps.count - 1 })
+  }
+}
+
+// Two lists of direct tags together support nothing that neither supports alone.
+pub proof fn support_splits(implications: Implications, both: [Text], left: [Text], right: [Text]) {
+  require every tag in both { left.has(tag) or right.has(tag) }
+  claim every tag: Text {
+    if is_supported(implications, both, tag) {
+      is_supported(implications, left, tag) or is_supported(implications, right, tag)
+    }
+  }
+
+  prove every steps: Steps {
+    every tag: Text {
+      if is_within(implications, both, tag, steps) {
+        is_within(implications, left, tag, steps) or is_within(implications, right, tag, steps)
+      }
+    }
+  } by {
+    chain_splits(implications, both, left, right, steps)
+  }
+}
+
+proof fn chain_splits(
+  implications: Implications,
+  both: [Text],
+  left: [Text],
+  right: [Text],
+  steps: Steps,
+) {
+  require every tag in both { left.has(tag) or right.has(tag) }
+  claim every tag: Text {
+    if is_within(implications, both, tag, steps) {
+      is_within(implications, left, tag, steps) or is_within(implications, right, tag, steps)
+    }
+  }
+
+  decreases max(steps.count, 0)
+
+  if steps.count > 0 {
+    chain_splits(implications, both, left, right, Steps { count: steps.count - 1 })
   }
 }

@@ -3,6 +3,7 @@
 
 import random
 import tagged { Collection, Conflict, Query }
+import ./saving { reloaded }
 
 // There are few of each, so that steps often meet.
 type Key = Int where 0 <= it < 4
@@ -171,6 +172,16 @@ test "it agrees with the model over long runs" {
     take_step(edit real, edit model, random_step(edit rng))
     expect_same_state(real, model)
     expect_same_search(real, model, random_filter(edit rng, 3))
+  }
+}
+
+test "it agrees with the model when it's saved and reloaded after each step" {
+  var rng = random.new(each(10..15)), real = Collection<Int>.new(), model = Model {}
+  for _ in 0..300 {
+    take_step(edit real, edit model, random_step(edit rng))
+    real = reloaded(real, edit rng)
+    expect_same_state(real, model)
+    expect_same_search(real, model, random_filter(edit rng, 2))
   }
 }
 

@@ -1,0 +1,90 @@
+part of tagged
+
+// Whether everything that this collection was told, `whole` was told too.
+pub spec fn Collection.is_part_of(self, whole: Collection<K>) -> Bool {
+  (every key: K {
+    if @has(key) { whole.has(key) }
+  })
+    and (every key: K {
+      every tag: Text {
+        if @has_direct_tag(key, tag) { whole.has_direct_tag(key, tag) }
+      }
+    })
+    and (every one: Text {
+      every other: Text {
+        if @has_implication(one, other) { whole.has_implication(one, other) }
+      }
+    })
+    and every family: Text {
+      every tag: Text {
+        if @has_member(family, tag) { whole.has_member(family, tag) }
+      }
+    }
+}
+
+// An item has no tag in a part of a collection that it lacks in the whole.
+pub proof fn part_has_fewer_tags<K: Key + Ordered + Copy + Owned>(
+  partial: Collection<K>,
+  whole: Collection<K>,
+) {
+  require partial.is_part_of(whole)
+  claim every key: K {
+    every tag: Text {
+      if partial.has_tag(key, tag) { whole.has_tag(key, tag) }
+    }
+  }
+
+  prove every key, item in partial.items.by_key {
+    every tag in item.tags { whole.has_tag(key, tag) }
+  } by {
+    part_supports_less(partial, whole, key, item.direct)
+  }
+}
+
+// Tags that an item has in the whole lead, in a part, to none that it lacks in the whole.
+pub proof fn part_supports_less<K: Key + Ordered + Copy + Owned>(
+  partial: Collection<K>,
+  whole: Collection<K>,
+  key: K,
+  tags: [Text],
+) {
+  require partial.is_part_of(whole), whole.has(key), every tag in tags { whole.has_tag(key, tag) }
+  claim every tag: Text {
+    if is_supported(partial.implied, tags, tag) { whole.has_tag(key, tag) }
+  }
+
+  implying.support_carries_over(
+    partial.implied,
+    tags,
+    whole.implied,
+    whole.items.by_key[key].direct,
+  )
+}
+
+// What one of the whole's implications would give an item of a part, it has in the whole.
+pub proof fn implied_is_in_whole<K: Key + Ordered + Copy + Owned>(
+  partial: Collection<K>,
+  whole: Collection<K>,
+  tag: Text,
+  implied: Text,
+) {
+  require partial.is_part_of(whole), whole.has_implication(tag, implied)
+  claim every key: K {
+    every each: Text {
+      if whole.has_tag(key, tag) and is_supported(partial.implied, [implied], each) {
+        whole.has_tag(key, each)
+      }
+    }
+  }
+
+  prove every key, item in whole.items.by_key {
+    if item.tags.has(tag) {
+      every each: Text {
+        if is_supported(partial.implied, [implied], each) { whole.has_tag(key, each) }
+      }
+    }
+  } by {
+    implying.support_passes_on(whole.implied, item.direct, tag, implied)
+    part_supports_less(partial, whole, key, [implied])
+  }
+}
