@@ -14,6 +14,9 @@ pub fn closure(implications: Implications, direct: [Text]) -> Set<Text> {
   var tags = Set.of(direct), pending = copy direct
   prove every tag in direct { is_within(implications, direct, tag, Steps { count: 0 }) }
   while pending.pop() is some(tag) {
+    // A tag only joins `pending` as it joins `tags`, which has no repeats, so a cycle can't go on.
+    decreases pending.size + (Size.largest() - tags.size)
+
     invariant every each in direct { tags.has(each) }
     invariant every each in pending { tags.has(each) }
     invariant every each in tags { is_supported(implications, direct, each) }
@@ -24,7 +27,9 @@ pub fn closure(implications: Implications, direct: [Text]) -> Set<Text> {
     }
 
     implied = implications.get(tag) else continue
+    spec followed = tags.size - pending.size
     for next in implied {
+      invariant tags.size - pending.size == followed
       invariant tags.has(tag)
       invariant every each in direct { tags.has(each) }
       invariant every each in pending { tags.has(each) }

@@ -24,36 +24,54 @@ pub proof fn count_is_narrowed_size<K: Key + Ordered + Copy + Owned>(
   same_members_sorted(kept, narrow, (a, b) => a < b)
 }
 
+// Each of the package's calls, with any arguments.
+pub type Call<K> =
+  | tag(K, List<Text>)
+  | set_tags(K, List<Text>)
+  | untag(K, Text)
+  | remove(K)
+  | imply(Text, Text)
+  | remove_implication(Text, Text)
+  | exclude(Text, List<Text>)
+  | remove_from_family(Text, Text)
+  | read_item(K, Text)
+  | read_rules
+  | search(Query, Text)
+
 // A generic function is proved for the types that it's called with, so these make every call with
 // both of the usual kinds of key.
-pub fn call_with_int_keys(edit collection: Collection<Int>, key: Int, tag: Text, query: Query) {
-  call_everything(edit collection, key, tag, query)
+pub fn call_with_int_keys(edit collection: Collection<Int>, call: Call<Int>) {
+  make_call(edit collection, call)
 }
 
-pub fn call_with_text_keys(edit collection: Collection<Text>, key: Text, tag: Text, query: Query) {
-  call_everything(edit collection, key, tag, query)
+pub fn call_with_text_keys(edit collection: Collection<Text>, call: Call<Text>) {
+  make_call(edit collection, call)
 }
 
-fn call_everything<K: Key + Ordered + Copy + Owned>(
-  edit collection: Collection<K>,
-  key: K,
-  tag: Text,
-  query: Query,
-) {
-  // A generic law is also proved only for the types that it's used with.
-  proof count_is_narrowed_size(collection, query, tag)
+fn make_call<K: Key + Ordered + Copy + Owned>(edit collection: Collection<K>, call: Call<K>) {
+  // Every call ends, and none panics unless a query is so deep that it uses up the stack.
+  claim terminates
+  claim never panics except ["deep recursion"]
 
-  collection.tag(key, [tag])
-  collection.set_tags(key, [tag])
-  collection.imply(tag, tag)
-  collection.exclude(tag, [tag])
-  _ = collection.implications()
-  _ = collection.family_members()
-  _ = collection.tags(key)
-  _ = collection.direct_tags(key)
-  _ = collection.search(query).ranked_counts()
-  collection.remove_from_family(tag, tag)
-  collection.remove_implication(tag, tag)
-  collection.untag(key, tag)
-  collection.remove(key)
+  match call {
+    :tag(key, tags) => collection.tag(key, tags)
+    :set_tags(key, tags) => collection.set_tags(key, tags)
+    :untag(key, tag) => collection.untag(key, tag)
+    :remove(key) => collection.remove(key)
+    :imply(tag, implied) => collection.imply(tag, implied)
+    :remove_implication(tag, implied) => collection.remove_implication(tag, implied)
+    :exclude(family, tags) => collection.exclude(family, tags)
+    :remove_from_family(family, tag) => collection.remove_from_family(family, tag)
+    :read_item(key, tag) => {
+      _ = (collection.has(key), collection.has_tag(key, tag), collection.has_direct_tag(key, tag))
+      _ = (collection.tags(key), collection.direct_tags(key))
+    }
+    :read_rules => _ = (collection.implications(), collection.family_members())
+    :search(query, tag) => {
+      // A generic law is also proved only for the types that it's used with.
+      proof count_is_narrowed_size(collection, query, tag)
+      found = collection.search(query)
+      _ = (found.count(tag), found.ranked_counts(), query.narrowed(tag), collection.size())
+    }
+  }
 }

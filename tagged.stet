@@ -10,6 +10,7 @@ part proofs/tagged
 
 // Each lookup by a key from the index has to be proved to find its item.
 must only panic explicitly
+must terminate
 
 import ./families {
   Clash, Families, find_clash, find_clash_on_joining, is_consistent, is_consistent_with,

@@ -1,0 +1,21 @@
+#!/bin/sh
+# Adds the package to a new project, as README.md says to, and checks what its user is told.
+set -eu
+
+package=$PWD
+work=$(mktemp -d)
+trap 'rm -rf "$work"' EXIT
+cd "$work"
+stet new user tool empty > /dev/null
+cd user
+
+# README.md explains these guards. A new one, or a loop that may not end, has to be looked into.
+stet add "$package" me/tagged > added.txt
+cat added.txt
+grep -qF '`me/tagged` has 5 unproved guards that could panic. Its claims may rule those out.' added.txt
+
+# The README's example prints what its comments say.
+awk '/^```stet$/ { inside = 1; next } /^```$/ { inside = 0 } inside' "$package/README.md" > src/main.stet
+sed -n 's|.*// ||p' src/main.stet > expected.txt
+stet run src/main.stet > printed.txt
+diff expected.txt printed.txt
