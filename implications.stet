@@ -68,6 +68,9 @@ spec fn is_within(implications: Implications, direct: [Text], tag: Text, steps: 
   decreases max(steps.count, 0)
 
   if direct.has(tag) { return true }
+
+  // No real text is this long. Without the test, the proofs fail in a program that imports these.
+  if tag.size > Size.max_items() { return false }
   steps.count > 0 and any from: Text {
     implications.has(from, tag)
       and is_within(implications, direct, from, Steps { count: steps.count - 1 })

@@ -137,6 +137,9 @@ pub proof fn unreached_change_is_harmless(
   tags: Set<Text>,
 ) {
   require is_closure(before, direct, tags), not tags.has(tag)
+
+  // This follows from the line above for any real text. An importer's proof needs it spelled out.
+  require every each in direct { tags.has(each) }
   require every from: Text {
     every to: Text { from == tag or after.has(from, to) == before.has(from, to) }
   }

@@ -19,3 +19,7 @@ awk '/^```stet$/ { inside = 1; next } /^```$/ { inside = 0 } inside' "$package/R
 sed -n 's|.*// ||p' src/main.stet > expected.txt
 stet run src/main.stet > printed.txt
 diff expected.txt printed.txt
+
+# A user's project proves the claims behind those guards again, and can't be released if they fail.
+# The package's own `stet prove` can pass while this doesn't.
+stet prove
