@@ -27,6 +27,12 @@ pub fn Items.has_tag(self, key: K, tag: Str) -> Bool {
   @by_key.get(key) is some(item) and item.tags.has(tag)
 }
 
+// Returns an item whose key came from the index or a search. proved.stet shows that no call reaches
+// the panic. With `@by_key[key]` in its place, a user's release would reject the package.
+pub fn Items.item(self, key: K) -> read Item {
+  @by_key.get(key) else panic("the index has a key with no item")
+}
+
 // Adds an item, or replaces the one with this key.
 pub fn Items.put(edit self, key: K, take item: Item) {
   claim identical(@by_key.get(key), some(old item))
@@ -58,7 +64,7 @@ pub fn Items.refresh(edit self, implications: Implications, keys: [K]) {
   for at, key in keys {
     invariant @is_refreshed(old self, implications, keys[..at])
 
-    @put(key, Item(implications, @by_key[key].direct))
+    @put(key, Item(implications, @item(key).direct))
   }
 }
 
@@ -77,7 +83,7 @@ pub fn Items.matching(self, query: Query) -> List<K> {
     every j in 0..i { possible[j] != possible[i] }
   }
 
-  possible.filter(key => query.matches(@by_key[key].tags)).sorted()
+  possible.filter(key => query.matches(@item(key).tags)).sorted()
 }
 
 // Returns the keys of the items that have a tag, in ascending order.
@@ -108,7 +114,7 @@ pub fn Items.count_tags(self, keys: [K]) -> Map<Text, Int> {
     invariant every _, count in counts { count > 0 }
 
     spec earlier = counts
-    tags = @by_key[key].tags
+    tags = @item(key).tags
     for tag in tags {
       invariant every each: Text {
         (counts.get(each) else 0)

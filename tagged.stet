@@ -8,7 +8,7 @@ pub module
 
 part proofs/tagged
 
-// Each lookup by a key from the index has to be proved to find its item.
+// These also cover a call that's added later. proved.stet rules out the one explicit panic.
 must only panic explicitly
 must terminate
 
@@ -229,7 +229,7 @@ pub fn Collection.imply(edit self, tag: Text, implied: Text) fails Conflict<K> {
       if other < key and @has_tag(other, tag) { affected[..at].has(other) }
     }
 
-    tags = @items.by_key[key].tags.union(gained)
+    tags = @items.item(key).tags.union(gained)
     if find_clash(@families, tags) is some(clash) { fail conflict(key, clash) }
   }
 
@@ -325,7 +325,7 @@ pub fn Collection.exclude(edit self, family: Text, tags: [Text]) fails Conflict<
         has_one_at_most(@families, family, joining, @items.by_key[done].tags)
       }
 
-      found = find_clash_on_joining(@families, family, joining, @items.by_key[key].tags)
+      found = find_clash_on_joining(@families, family, joining, @items.item(key).tags)
       if found is some(clash) { fail conflict(key, clash) }
     }
   }

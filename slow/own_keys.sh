@@ -1,5 +1,5 @@
 #!/bin/sh
-# Proves a user's program that makes each change and a search with a key type of its own, and has
+# Releases a user's program that makes each change and a search with a key type of its own, and has
 # claims that rest on the package's. Run it from the package's folder.
 set -eu
 
@@ -45,5 +45,5 @@ fn main() {
 }
 END
 
-stet prove
+stet release
 stet prove deps

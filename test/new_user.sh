@@ -9,10 +9,10 @@ cd "$work"
 stet new user tool empty > /dev/null
 cd user
 
-# README.md explains these guards. A new one, or a loop that may not end, has to be looked into.
+# README.md explains this line. A new guard, or a loop that may not end, has to be looked into.
 stet add "$package" me/tagged > added.txt
 cat added.txt
-grep -qF '`me/tagged` has 5 unproved guards that could panic. Its claims may rule those out.' added.txt
+grep -qF 'has 1 call of `panic` and 5 unproved guards that could panic. Its claims' added.txt
 
 # The README's example prints what its comments say.
 awk '/^```stet$/ { inside = 1; next } /^```$/ { inside = 0 } inside' "$package/README.md" > src/main.stet
@@ -20,6 +20,6 @@ sed -n 's|.*// ||p' src/main.stet > expected.txt
 stet run src/main.stet > printed.txt
 diff expected.txt printed.txt
 
-# A user's project proves the claims behind those guards again, and can't be released if they fail.
-# The package's own `stet prove` can pass while this doesn't.
-stet prove
+# A user's release proves some of the package's claims and guards again, and has failed at that
+# while the package's own release passed.
+stet release
