@@ -2,7 +2,10 @@
 
 part proofs/replay
 
-import ./tagged { Collection, Query, implied_is_in_whole, part_has_fewer_tags, part_supports_less }
+import ./tagged {
+  Collection, Query, implied_is_in_whole, part_has_fewer_tags, part_supports_less,
+  size_is_number_of_keys,
+}
 
 // Each count is the size of the narrowed query.
 pub proof fn count_is_narrowed_size<K: Key + Ordered + Copy + Owned>(
@@ -22,6 +25,53 @@ pub proof fn count_is_narrowed_size<K: Key + Ordered + Copy + Owned>(
 
   prove every key: K { kept.has(key) == narrow.has(key) }
   same_members_sorted(kept, narrow, (a, b) => a < b)
+}
+
+// Browsing never offers a tag that the chosen one excludes.
+pub proof fn excluded_tag_is_not_offered<K: Key + Ordered + Copy + Owned>(
+  collection: Collection<K>,
+  family: Text,
+  chosen: Text,
+  other: Text,
+) {
+  claim if chosen != other
+      and collection.has_member(family, chosen)
+      and collection.has_member(family, other) {
+    not collection.search(:tag(chosen)).counts.has(other)
+  }
+
+  count_range(collection.search(:tag(chosen)).keys, key => collection.has_tag(key, other))
+  prove if collection.search(:tag(chosen)).counts.has(other) {
+    collection.search(:tag(chosen)).count(other) > 0
+  }
+}
+
+// A search for dogs misses no terrier, whether it was tagged before the implication or after.
+pub proof fn implied_tag_misses_nothing<K: Key + Ordered + Copy + Owned>(
+  collection: Collection<K>,
+  tag: Text,
+  implied: Text,
+) {
+  claim if collection.has_implication(tag, implied) {
+    every key in collection.search(:tag(tag)).keys {
+      collection.search(:tag(implied)).keys.has(key)
+    }
+  }
+
+  if collection.has_implication(tag, implied) {
+    implied_is_in_whole(collection, collection, tag, implied)
+  }
+}
+
+// No item is out of a search's reach, even one with no tags, and `size` counts each of them once.
+pub proof fn everything_is_found<K: Key + Ordered + Copy + Owned>(collection: Collection<K>) {
+  claim every key: K {
+    collection.search(:all_of([])).keys.has(key) == collection.has(key)
+  }
+
+  claim collection.search(:all_of([])).keys.size == collection.size()
+
+  size_is_number_of_keys(collection, collection.search(:all_of([])).keys)
 }
 
 // Each of the package's calls, with any arguments.
@@ -68,8 +118,12 @@ fn make_call<K: Key + Ordered + Copy + Owned>(edit collection: Collection<K>, ca
     }
     :read_rules => _ = (collection.implications(), collection.family_members())
     :search(query, tag) => {
-      // A generic law is also proved only for the types that it's used with.
+      // A generic law is also proved only for the types that it's used with, so keep these.
       proof count_is_narrowed_size(collection, query, tag)
+      proof excluded_tag_is_not_offered(collection, tag, tag, tag)
+      proof implied_tag_misses_nothing(collection, tag, tag)
+      proof everything_is_found(collection)
+
       found = collection.search(query)
       _ = (found.count(tag), found.ranked_counts(), query.narrowed(tag), collection.size())
     }

@@ -88,3 +88,20 @@ pub proof fn implied_is_in_whole<K: Key + Ordered + Copy + Owned>(
     part_supports_less(partial, whole, key, [implied])
   }
 }
+
+// A list of every key, each once, is as long as the collection is large.
+pub proof fn size_is_number_of_keys<K: Key + Ordered + Copy + Owned>(
+  collection: Collection<K>,
+  keys: [K],
+) {
+  require keys.all_distinct(key => key), every key in keys { collection.has(key) }
+  require every key: K {
+    if collection.has(key) { keys.has(key) }
+  }
+
+  claim keys.size == collection.size()
+
+  stored = collection.items.by_key.keys()
+  pigeonhole(keys, key => key, stored)
+  pigeonhole(stored, key => key, keys)
+}
