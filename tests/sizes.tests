@@ -30,3 +30,17 @@ test "a query can be deep" {
   for _ in 0..1001 { query = :none_of([query]) }
   expect issues.search(query).keys == [2]
 }
+
+// Looking at every item gives the same answers, so only the time limit would show that the index
+// had gone unused. These loops would then take thousands of times as long.
+test "narrow searches and new rules don't look at every item" {
+  var issues = Collection<Int>.new()
+  for key in 0..60_000 { issues.tag(key, ["common", "own {key}"]) }
+  for key in 0..60_000 {
+    own = "own {key}"
+    expect issues.search(Query.tag("common").narrowed(own)).keys == [key]
+    issues.imply(own, "seen")
+    issues.exclude(own, [own])
+    expect issues.remove_implication(own, "seen")
+  }
+}
