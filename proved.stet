@@ -118,10 +118,16 @@ fn make_call<K: Key + Ordered + Copy + Owned>(edit collection: Collection<K>, ca
     }
     :read_rules => _ = (collection.implications(), collection.family_members())
     :search(query, tag) => {
-      // A generic law is also proved only for the types that it's used with, so keep these.
+      // A generic law that nothing uses is only proved for Int, so each is used here.
       proof count_is_narrowed_size(collection, query, tag)
+
+      // Kept for Text keys.
       proof excluded_tag_is_not_offered(collection, tag, tag, tag)
+
+      // Kept for Text keys.
       proof implied_tag_misses_nothing(collection, tag, tag)
+
+      // Kept for Text keys.
       proof everything_is_found(collection)
 
       found = collection.search(query)

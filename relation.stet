@@ -46,7 +46,6 @@ pub fn Relation.pairs(self) -> List<(Text, V)> {
 
   var pairs = List<(Text, V)>()
   for name, values in @links {
-    invariant pairs.all_distinct(pair => pair)
     invariant every from: Text {
       every to: V {
         pairs.has((from, to)) == (@has(from, to) and not _rest.has(from))

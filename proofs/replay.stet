@@ -22,6 +22,7 @@ fn replay<K: Key + Ordered + Copy + Owned>(
 
   var loaded = Collection<K>.new()
   for at, entry in entries {
+    // The original has no clash, so nor has any part of it that's been loaded.
     invariant loaded.is_part_of(original)
     invariant every done in entries[..at] { is_true_of(done, loaded) }
 
