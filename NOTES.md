@@ -12,6 +12,7 @@
 4. A search gives every item that matches my query, once, and no others.
 5. The count beside a tag is the number of items that I get if I narrow the query by that tag.
 6. Changing one item's tags leaves the other items alone, and changing a rule never changes which tags I attached.
+7. If I replay a collection's items, direct tags and rules in any order, nothing is refused, and I get the same collection.
 
 ## Other rules that a user would notice
 - Any text is a tag or a family's name, even an empty one. They're compared exactly, so "Dog" and "dog" differ.
@@ -22,3 +23,4 @@
 - `remove_implication` withdraws only what was declared, and not a chain that has the same effect.
 - If several items stand in a change's way, the refusal names one of them. For an implication, it's the one with the least key.
 - `ranked_counts` puts tags with equal counts in ascending order.
+- Text is ordered by its bytes, so "Z" comes before "a", and "10" before "9".

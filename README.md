@@ -55,19 +55,29 @@ A Query is `:tag(name)`, or `:all_of(parts)`, `:any_of(parts)` or `:none_of(part
 A Collection lives in memory. To save one, write out `implications()`, `family_members()` and the `direct_tags` of each key in `search(:all_of([]))`, even if it has none. Replay them in any order, with `imply`, `exclude` and `tag`.
 
 ## What's proved
-The proofs are checked for Int and Text keys.
+The proofs are checked for Int and Text keys. To rely on one for another type of key, put a claim on your own function that makes the call, as slow/own_keys.sh does.
 - An item has a tag exactly when it's direct, or a chain of implications leads to it from a direct tag.
-- No item ever has two tags of one family.
-- A refused change leaves everything as it was. Its Conflict names an item, and two tags of one family that the change would have left it with, so nothing harmless is refused.
+- No item ever has two tags of one family, so a search for one of them never offers another.
+- A refused change leaves everything as it was. Its Conflict names an item, and two tags of one family that the change would have left it with, so nothing harmless is refused. A refused implication names the least key of the items in its way.
 - An accepted change does what the table says to the direct tags or the rules, and changes no other direct tag or rule.
-- A search gives every matching item once, in order, and no others.
-- Each count is the number of the result's items that have the tag. It equals the size of the narrowed query.
-- No lookup or index in the package can panic.
+- A search gives every matching item once, in order, and no others. `:all_of([])` finds all `size()` of them.
+- Each count is the number of the result's items that have the tag, and equals the size of the narrowed query.
+- `ranked_counts` has each count once, with the largest first, and ties in ascending order of their tags.
+- `tags`, `direct_tags`, `implications` and `family_members` list just what's there, once each and in ascending order.
+- Replaying all of a collection's items, direct tags and rules into a new one is never refused, in any order and with any repeats. It gives the same items, tags and rules. Writing them out and reading them back is up to you.
+- Every call on a Collection or a Found ends, even with cycles of implications. None panics, unless a search's query is deep enough to exhaust the stack. This doesn't cover running out of memory.
+
+## What's checked at run time
+`stet add` says that the package "has 1 call of `panic` and 5 unproved guards that could panic".
+- The five guards check the stack as a search walks its query, and **they can fail**. A native build took 100,000 levels but not a million, so limit the nesting if you build queries from untrusted text.
+- The `panic` is for a key in the index that has no item. It's proved unreachable for Int and Text keys.
 
 ## What's only tested
-That calls end, even with cycles of implications; the order of `tags` and `direct_tags`; `size`, `implications`, `family_members` and `ranked_counts`; and a Conflict's message. The tests also compare the package with a plain model, over generated histories and queries.
+- A Conflict's message.
+- That narrow searches and new rules don't look at every item. The times below were measured by hand.
+- That the example above prints what it says, and can be released from a new project (test/new_user.sh). slow/own_keys.sh releases a program whose keys are records. It takes over a minute, so run it by hand after changing a proof.
 
-A query's depth is checked at run time, and one that exhausts the stack panics. A native build took 100,000 levels but not a million, so limit the nesting if you build queries from untrusted text.
+The tests also compare the package with a plain model, over generated histories and queries, and across saving and reloading.
 
 ## Speed
 A search looks at the items of its rarest required tag or alternatives, or at every item if it has none, as with a bare `:none_of`. A new rule looks only at the items that have its tags. Tagging works out all of the item's tags again, so attach many in one call.
