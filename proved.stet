@@ -76,6 +76,7 @@ pub proof fn everything_is_found<K: Key + Ordered + Copy + Owned>(collection: Co
 
 // Each of the package's calls, with any arguments.
 pub type Call<K> =
+  | new
   | tag(K, List<Text>)
   | set_tags(K, List<Text>)
   | untag(K, Text)
@@ -104,6 +105,7 @@ fn make_call<K: Key + Ordered + Copy + Owned>(edit collection: Collection<K>, ca
   claim never panics except ["deep recursion"]
 
   match call {
+    :new => collection = Collection<K>.new()
     :tag(key, tags) => collection.tag(key, tags)
     :set_tags(key, tags) => collection.set_tags(key, tags)
     :untag(key, tag) => collection.untag(key, tag)
