@@ -1,5 +1,5 @@
 #!/bin/sh
-# Releases a user's program that makes each change and a search with a key type of its own, and has
+# Releases a user's program that makes each change and a search with key types of its own, and has
 # claims that rest on the package's. Run it from the package's folder.
 set -eu
 
@@ -18,22 +18,21 @@ data Ticket { project: Text, number: Int }
 
 Ticket is Ordered
 
-fn file_bug(edit issues: Collection<Ticket>, key: Ticket) {
+fn file_bug<K: Key + Ordered + Copy + Owned>(edit issues: Collection<K>, key: K) {
   claim if succeeds { issues.has_direct_tag(key, "bug") }
   claim if fails { identical(issues, old issues) }
 
   issues.tag(key, ["bug"])
 }
 
-fn bugs(issues: Collection<Ticket>) -> List<Ticket> {
-  claim every key: Ticket { result.has(key) == issues.has_tag(key, "bug") }
+fn bugs<K: Key + Ordered + Copy + Owned>(issues: Collection<K>) -> List<K> {
+  claim every key: K { result.has(key) == issues.has_tag(key, "bug") }
 
   issues.search(:tag("bug")).keys
 }
 
-fn main() {
-  var issues = Collection<Ticket>.new()
-  key = Ticket { project: "web", number: 1 }
+fn make_changes<K: Key + Ordered + Copy + Owned>(key: K) {
+  var issues = Collection<K>.new()
   issues.imply("bug", "work")
   issues.exclude("kind", ["bug", "idea"])
   file_bug(edit issues, key)
@@ -42,6 +41,12 @@ fn main() {
   issues.remove_from_family("kind", "idea")
   issues.untag(key, "bug")
   issues.remove(key)
+}
+
+fn main() {
+  make_changes<Ticket>(Ticket { project: "web", number: 1 }) catch _ { panic("refused") }
+  make_changes<[u8; 32]>([7; 32]) catch _ { panic("refused") }
+  make_changes<List<u8>>([1, 2]) catch _ { panic("refused") }
 }
 END
 

@@ -1,5 +1,5 @@
 #!/bin/sh
-# Releases a user's program that makes every call, and has no claims of its own.
+# Releases a user's program that makes every call with each kind of key, and has no claims.
 set -eu
 
 package=$PWD
@@ -12,6 +12,10 @@ stet add "$package" me/tagged
 
 cat > src/main.stet <<'END'
 import me/tagged { Collection, Query }
+
+data Ticket { project: Text, number: Int }
+
+Ticket is Ordered
 
 fn make_every_call<K: Key + Ordered + Copy + Owned>(key: K) {
   var issues = Collection<K>.new()
@@ -32,9 +36,30 @@ fn make_every_call<K: Key + Ordered + Copy + Owned>(key: K) {
 }
 
 fn main() {
-  hash: [u8; 32] = [7; 32]
-  make_every_call(hash)
+  make_every_call<Int>(-1)
+  make_every_call<u64>(1)
+  make_every_call<Bool>(true)
+  make_every_call<Text>("rex.jpg")
+  make_every_call<[u8; 32]>([7; 32])
+  make_every_call<List<u8>>([1, 2])
+  make_every_call<List<Text>>(["photos", "rex.jpg"])
+  make_every_call<(Text, Int)>(("web", 1))
+  make_every_call<Ticket>(Ticket { project: "web", number: 1 })
 }
 END
 
-stet release
+stet release > released.txt 2>&1 || { cat released.txt; exit 1; }
+
+# A proof that goes through for these keys may not for others, so such a program mustn't need any.
+if grep '^Proved' released.txt; then exit 1; fi
+
+for _ in $(seq "$(grep -c '^  make_every_call<' src/main.stet)"); do cat <<'END'; done > expected.txt
+true 1 [("bug", 1), ("work", 1)]
+1 true
+true false
+["bug", "work"] ["bug"]
+[("bug", "work")] [("kind", "bug"), ("kind", "idea")]
+END
+
+out/main > printed.txt
+diff expected.txt printed.txt
