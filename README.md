@@ -75,7 +75,8 @@ The proofs are checked for Int and Text keys. To rely on one for another type of
 ## What's only tested
 - A Conflict's message.
 - That narrow searches and new rules don't look at every item. The times below were measured by hand.
-- That the example above prints what it says, and can be released from a new project (test/new_user.sh). slow/own_keys.sh releases a program whose keys are records. It takes over a minute, so run it by hand after changing a proof.
+- That the example above prints what it says, and can be released from a new project (test/new_user.sh).
+- That a program with no claims of its own can be released without proving any of the package's, whatever its keys (test/key_types.sh). slow/own_keys.sh releases one with claims, whose keys are records and hashes. It takes over a minute, so run it by hand after changing a proof.
 
 The tests also compare the package with a plain model, over generated histories and queries, and across saving and reloading.
 

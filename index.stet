@@ -13,11 +13,14 @@ pub fn reindex<K: Key + Copy + Owned>(
   before: Set<Text>,
   after: Set<Text>,
 ) {
-  proved require every tag: Text { index.has(tag, key) == before.has(tag) }
   claim every tag: Text {
     every other: K {
       index.has(tag, other)
-        == if other == key { after.has(tag) } else { (old index).has(tag, other) }
+        == if other == key and before.has(tag) != after.has(tag) {
+          after.has(tag)
+        } else {
+          (old index).has(tag, other)
+        }
     }
   }
 
@@ -25,26 +28,24 @@ pub fn reindex<K: Key + Copy + Owned>(
     invariant every each: Text {
       every other: K {
         index.has(each, other)
-          == if other == key {
-            before.has(each) and (after.has(each) or _rest.has(each))
-          } else {
-            (old index).has(each, other)
-          }
+          == ((old index).has(each, other)
+            and not (other == key
+              and before.has(each)
+              and not after.has(each)
+              and not _rest.has(each)))
       }
     }
 
     if not after.has(tag) { index.remove(tag, key) }
   }
 
+  spec kept = index
   for tag in after {
     invariant every each: Text {
       every other: K {
         index.has(each, other)
-          == if other == key {
-            after.has(each) and (before.has(each) or not _rest.has(each))
-          } else {
-            (old index).has(each, other)
-          }
+          == (kept.has(each, other)
+            or (other == key and after.has(each) and not before.has(each) and not _rest.has(each)))
       }
     }
 

@@ -58,7 +58,6 @@ pub fn Items.remove(edit self, key: K) -> Bool {
 
 // Works out these items' tags again, after the implications have changed.
 pub fn Items.refresh(edit self, implications: Implications, keys: [K]) {
-  proved require every key in keys { @by_key.has(key) }
   claim @is_refreshed(old self, implications, keys)
 
   for at, key in keys {
@@ -98,7 +97,6 @@ pub fn Items.keys_with(self, tag: Str) -> List<K> {
 
 // Returns each tag that any of these items has, with the number of them that have it.
 pub fn Items.count_tags(self, keys: [K]) -> Map<Text, Int> {
-  proved require every key in keys { @by_key.has(key) }
   claim every tag: Text {
     (result.get(tag) else 0) == keys.count(key => @has_tag(key, tag))
   }

@@ -233,6 +233,10 @@ pub fn Collection.imply(edit self, tag: Text, implied: Text) fails Conflict<K> {
     if find_clash(@families, tags) is some(clash) { fail conflict(key, clash) }
   }
 
+  prove every _, item in @items.by_key {
+    if item.tags.has(tag) { is_consistent_with(@families, item.tags, gained) }
+  }
+
   @implied.add(tag, implied)
 
   // Only the items that have `tag` need to be refreshed.
@@ -252,6 +256,13 @@ pub fn Collection.imply(edit self, tag: Text, implied: Text) fails Conflict<K> {
   }
 
   @items.refresh(@implied, affected)
+
+  // So none has a clash. This is spelled out for importers whose keys are made of bytes.
+  prove every key, item in @items.by_key {
+    (old @items).by_key.get(key) is some(was) and every each in item.tags {
+      was.tags.has(each) or (was.tags.has(tag) and gained.has(each))
+    }
+  }
 }
 
 // Withdraws an implication, and returns whether it had been declared. Items lose the tags that they

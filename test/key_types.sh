@@ -51,6 +51,7 @@ END
 stet release > released.txt 2>&1 || { cat released.txt; exit 1; }
 
 # A proof that goes through for these keys may not for others, so such a program mustn't need any.
+# A `proved require` in the package's modules would give it some.
 if grep '^Proved' released.txt; then exit 1; fi
 
 for _ in $(seq "$(grep -c '^  make_every_call<' src/main.stet)"); do cat <<'END'; done > expected.txt
