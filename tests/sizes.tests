@@ -31,6 +31,14 @@ test "a query can be deep" {
   expect issues.search(query).keys == [2]
 }
 
+test "a query can be deeper than the stack" {
+  var issues = Collection<Int>.new(), query = Query.tag("bug")
+  issues.tag(1, ["bug"])
+  issues.tag(2, ["idea"])
+  for _ in 0..1_000_000 { query = :all_of([query]) }
+  expect issues.search(query).keys == [1]
+}
+
 // Looking at every item gives the same answers, so only the time limit would show that the index
 // had gone unused. These loops would then take thousands of times as long.
 test "narrow searches and new rules don't look at every item" {
