@@ -100,9 +100,9 @@ pub fn call_with_text_keys(edit collection: Collection<Text>, call: Call<Text>) 
 }
 
 fn make_call<K: Key + Ordered + Copy + Owned>(edit collection: Collection<K>, call: Call<K>) {
-  // Every call ends, and none panics unless a query is so deep that it uses up the stack.
+  // Every call ends and none panics, however deep its query is.
   claim terminates
-  claim never panics except ["deep recursion"]
+  claim never panics
 
   match call {
     :new => collection = Collection<K>.new()
