@@ -1,19 +1,53 @@
-// Boolean queries over an item's tags.
+// Boolean queries over an item's tags. A query may be too deep for code to recurse over it.
+
+part proofs/query
 
 // `all_of` is "and", `any_of` is "or" and `none_of` is "not". With no parts, `all_of` and `none_of`
 // match every item, and `any_of` matches none.
 pub type Query = tag(Text) | all_of(List<Query>) | any_of(List<Query>) | none_of(List<Query>)
 
+// An `all_of`, `any_of` or `none_of` that's partly tested. The first part whose answer is `stop_at`
+// makes the group's answer `if_stopped`. If there's no such part, it's the opposite.
+type Group { untested: [Query], stop_at: Bool, if_stopped: Bool }
+
 // Returns whether an item with exactly these tags matches.
 pub fn Query.matches(self, tags: Set<Text>) -> Bool {
   claim result == @is_met_by(tags)
 
-  match self {
-    :tag(tag) => tags.has(tag)
-    :all_of(parts) => parts.all(part => part.matches(tags))
-    :any_of(parts) => parts.any(part => part.matches(tags))
-    :none_of(parts) => not parts.any(part => part.matches(tags))
+  var groups = List<Group>()  // Each is a part of the one before it.
+  var answer = @begin_test(tags, edit groups)
+  while groups.pop() is some(group) {
+    decreases work_left(groups)
+
+    invariant final_answer(groups, answer, tags) == @is_met_by(tags)
+
+    if answer == group.stop_at {
+      answer = group.if_stopped
+    } else if group.untested.is_empty() {
+      answer = not group.if_stopped
+    } else {
+      groups.push(Group { ..group, untested: group.untested[1..] })
+      answer = group.untested[0].begin_test(tags, edit groups)
+    }
   }
+
+  answer
+}
+
+// Returns a tag's answer. For any other query, adds its group and returns an answer that lets that
+// group go on.
+fn Query.begin_test(self, tags: Set<Text>, edit groups: List<Group>) -> Bool {
+  from self
+
+  group = match self {
+    :tag(tag) => return tags.has(tag)
+    :all_of(parts) => Group { untested: parts, stop_at: false, if_stopped: false }
+    :any_of(parts) => Group { untested: parts, stop_at: true, if_stopped: true }
+    :none_of(parts) => Group { untested: parts, stop_at: true, if_stopped: false }
+  }
+
+  groups.push(group)
+  not group.stop_at
 }
 
 // Returns the query for the items that match this one and also have `tag`.
