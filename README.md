@@ -65,11 +65,10 @@ The proofs are checked for Int and Text keys. To rely on one for another type of
 - `ranked_counts` has each count once, with the largest first, and ties in ascending order of their tags.
 - `tags`, `direct_tags`, `implications` and `family_members` list just what's there, once each and in ascending order.
 - Replaying all of a collection's items, direct tags and rules into a new one is never refused, in any order and with any repeats. It gives the same items, tags and rules. Writing them out and reading them back is up to you.
-- Every call on a Collection or a Found ends, even with cycles of implications. None panics, unless a search's query is deep enough to exhaust the stack. This doesn't cover running out of memory.
+- Every call on a Collection or a Found ends, even with cycles of implications. None panics, however deeply a query is nested. This doesn't cover running out of memory, or your own code that compares or prints a very deep Query.
 
-## What's checked at run time
-`stet add` says that the package "has 1 call of `panic` and 5 unproved guards that could panic".
-- The five guards check the stack as a search walks its query, and **they can fail**. A native build took 100,000 levels but not a million, so limit the nesting if you build queries from untrusted text.
+`stet add` doesn't run the proofs, so it says that the package "has 1 call of `panic` and 1 loop that may not terminate".
+- The loop tests an item against a query. It's proved to end, and a program that says `must terminate` can use it.
 - The `panic` is for a key in the index that has no item. It's proved unreachable for Int and Text keys.
 
 ## What's only tested

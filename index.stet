@@ -1,5 +1,6 @@
 // Finds items by their tags, so that a search or a new rule needn't look at every item.
 
+import ./outline { Outline }
 import ./query { Query }
 import ./relation { Relation }
 
@@ -87,19 +88,53 @@ pub fn candidates<K: Key + Copy + Owned>(index: Index<K>, query: Query) -> Set<K
 fn cover<K: Key + Copy + Owned>(index: Index<K>, query: Query) -> List<Text>? {
   claim if result is some(tags) { covers(tags, query) }
 
-  match query {
-    :tag(tag) => [tag]
-    :all_of(parts) => {
-      options = parts.filter_map(part => cover(index, part))
-      try options.min_by(tags => tags.sum(tag => i128(index.get(tag)?.size else 0)))
+  outline = Outline.new(query)
+  costs = cover_costs(index, outline)
+  var tags = List<Text>(), is_needed = List.filled(outline.queries.size, false)
+  is_needed[0] = true
+  for at, inner in outline.queries {
+    // Each match has one of the tags, or matches a query that's still to be covered.
+    invariant every held: Set<Text> {
+      if query.is_met_by(held) {
+        (any tag in tags { held.has(tag) })
+          or any i in at..is_needed.size { is_needed[i] and outline.queries[i].is_met_by(held) }
+      }
     }
-    :any_of(parts) => {
-      var tags = List<Text>()
-      for part in parts { tags.append(try cover(index, part)) }
-      tags
+
+    if not is_needed[at] { continue }
+    start = outline.starts[at]
+    match inner {
+      :tag(tag) => tags.push(tag)
+      :all_of(parts) => {
+        cheapest = try costs[start..start + parts.size].find_min_by(cost => cost)
+        is_needed[start + cheapest] = true
+      }
+      :any_of(parts) => is_needed[start..start + parts.size].fill(true)
+      :none_of(_) => return none
     }
-    :none_of(_) => none
   }
+
+  tags
+}
+
+// Returns how many keys the index would give for each query of an outline. One that it can't narrow
+// down costs `Size.largest()`, which is more than any that it can.
+fn cover_costs<K: Key + Copy + Owned>(index: Index<K>, outline: Outline) -> List<Size> {
+  claim result.size == outline.queries.size
+
+  var costs = List<Size>.filled(outline.queries.size, 0)
+  for at, query in reverse outline.queries {
+    start = outline.starts[at]
+    costs[at] = match query {
+      :tag(tag) => index.get(tag)?.size else 0
+      :all_of(parts) => costs[start..start + parts.size].min() else Size.largest()
+      :any_of(parts) =>
+        Size.of(costs[start..start + parts.size].sum(cost => i128(cost))) else Size.largest()
+      :none_of(_) => Size.largest()
+    }
+  }
+
+  costs
 }
 
 // Whether every item that could match the query has one of these tags.

@@ -13,6 +13,7 @@ type Group { untested: [Query], stop_at: Bool, if_stopped: Bool }
 // Returns whether an item with exactly these tags matches.
 pub fn Query.matches(self, tags: Set<Text>) -> Bool {
   claim result == @is_met_by(tags)
+  claim terminates  // An importer's `must terminate` relies on this.
 
   var groups = List<Group>()  // Each is a part of the one before it.
   var answer = @begin_test(tags, edit groups)

@@ -9,7 +9,7 @@ spec fn final_answer(groups: [Group], answer: Bool, tags: Set<Text>) -> Bool {
 }
 
 // The number of queries in this one, including itself.
-pub spec fn weight(query: Query) -> Int {
+spec fn weight(query: Query) -> Int {
   claim result >= 1
 
   match query {

@@ -9,10 +9,10 @@ cd "$work"
 stet new user tool empty > /dev/null
 cd user
 
-# README.md explains this line. A new guard, or a loop that may not end, has to be looked into.
+# README.md explains this line. A new guard, or another such loop, has to be looked into.
 stet add "$package" me/tagged > added.txt
 cat added.txt
-grep -qF 'has 1 call of `panic` and 5 unproved guards that could panic. Its claims' added.txt
+grep -qF 'has 1 call of `panic` and 1 loop that may not terminate. Its claims' added.txt
 
 # The README's example prints what its comments say.
 awk '/^```stet$/ { inside = 1; next } /^```$/ { inside = 0 } inside' "$package/README.md" > src/main.stet
