@@ -29,6 +29,7 @@ pub fn Items.has_tag(self, key: K, tag: Str) -> Bool {
 
 // Returns an item whose key came from the index or a search. proved.stet shows that no call reaches
 // the panic. With `@by_key[key]` in its place, a user's release would reject the package.
+// A method that's handed such keys is `inline`, so that a user's proof sees where they came from.
 pub fn Items.item(self, key: K) -> read Item {
   @by_key.get(key) else panic("the index has a key with no item")
 }
@@ -57,7 +58,7 @@ pub fn Items.remove(edit self, key: K) -> Bool {
 }
 
 // Works out these items' tags again, after the implications have changed.
-pub fn Items.refresh(edit self, implications: Implications, keys: [K]) {
+pub inline fn Items.refresh(edit self, implications: Implications, keys: [K]) {
   claim @is_refreshed(old self, implications, keys)
 
   for at, key in keys {
@@ -96,7 +97,7 @@ pub fn Items.keys_with(self, tag: Str) -> List<K> {
 }
 
 // Returns each tag that any of these items has, with the number of them that have it.
-pub fn Items.count_tags(self, keys: [K]) -> Map<Text, Int> {
+pub inline fn Items.count_tags(self, keys: [K]) -> Map<Text, Int> {
   claim every tag: Text {
     (result.get(tag) else 0) == keys.count(key => @has_tag(key, tag))
   }
