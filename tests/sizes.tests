@@ -52,3 +52,21 @@ test "narrow searches and new rules don't look at every item" {
     expect issues.remove_implication(own, "seen")
   }
 }
+
+// The tests from here on also rely on the time limit.
+test "an import may declare its rules again for each item" {
+  var photos = Collection<Int>.new()
+  for key in 0..60_000 {
+    photos.imply("terrier", "dog")
+    photos.tag(key, ["terrier"])
+  }
+
+  expect photos.search(:tag("dog")).keys.size == 60_000
+}
+
+test "a long chain can be declared from its far end" {
+  var photos = Collection<Int>.new()
+  for level in 0..60_000 { photos.imply("{level + 1}", "{level}") }
+  photos.tag(1, ["60000"])
+  expect photos.has_tag(1, "0")
+}
