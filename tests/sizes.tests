@@ -1,5 +1,6 @@
 // Inputs far larger than the generated ones.
 
+import random
 import tagged { Collection, Conflict, Query }
 
 test "one item among many refuses an implication" {
@@ -69,4 +70,48 @@ test "a long chain can be declared from its far end" {
   for level in 0..60_000 { photos.imply("{level + 1}", "{level}") }
   photos.tag(1, ["60000"])
   expect photos.has_tag(1, "0")
+}
+
+test "repeating a change doesn't look at the items again" {
+  var issues = Collection<Int>.new()
+  for key in 0..30_000 { issues.tag(key, ["common"]) }
+  call = each(0..8)
+  tags: List<Text> = each(["common", "other"], ["other", "common"], ["common", "common"])
+  for _ in 0..100_000 {
+    match call {
+      0 => issues.imply(tags[0], tags[1])
+      1 => issues.remove_implication(tags[0], tags[1])
+      2 => issues.exclude("kind", tags)
+      3 => issues.remove_from_family("kind", tags[0])
+      4 => issues.tag(0, tags)
+      5 => issues.set_tags(0, tags)
+      6 => issues.untag(0, tags[0])
+      else => issues.remove(0)
+    }
+  }
+
+  expect issues.has_tag(1, "other") == issues.implications().has(("common", "other"))
+}
+
+test "repeating a tag within a call doesn't look at its items again" {
+  var issues = Collection<Int>.new()
+  for key in 0..30_000 { issues.tag(key, ["common"]) }
+  repeated = List<Text>.filled(500_000, "common")
+  issues.tag(0, repeated)
+  expect issues.search(:any_of(repeated.map(tag => Query.tag(tag)))).keys.size == 30_000
+  issues.exclude("kind", repeated)
+  expect issues.family_members() == [("kind", "common")]
+}
+
+test "rules about tags that no item has are cheap, in any shape and order" {
+  var rng = random.new(each(0..3)), photos = Collection<Int>.new()
+  rules = List.filled_by(100_000, _ => ("{rng.below(30_000)}", "{rng.below(30_000)}"))
+  for (tag, other) in rules {
+    photos.imply(tag, other)
+    photos.exclude("kind", [tag, other])
+  }
+
+  expect photos.implications().size == Set.of(rules).size
+  for (tag, other) in rules { photos.remove_implication(tag, other) }
+  expect photos.implications() == []
 }
