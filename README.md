@@ -73,13 +73,13 @@ The proofs are checked for Int and Text keys. To rely on one for another type of
 
 ## What's only tested
 - A Conflict's message.
-- That narrow searches and new rules don't look at every item. The times below were measured by hand.
+- That narrow searches and new rules don't look at every item, and that a rule is cheap if it's a repeat or no item has its tags. The times below were measured by hand.
 - That the example above prints what it says, and can be released from a new project (test/new_user.sh).
 - That a program with no claims of its own can be released without proving any of the package's, whatever its keys (test/key_types.sh). slow/own_keys.sh releases one with claims, whose keys are records and hashes. It takes over a minute, so run it by hand after changing a proof.
 
 The tests also compare the package with a plain model, over generated histories and queries, and across saving and reloading.
 
 ## Speed
-A search looks at the items of its rarest required tag or alternatives, or at every item if it has none, as with a bare `:none_of`. A new rule looks only at the items that have its tags. Tagging works out all of the item's tags again, so attach many in one call.
+A search looks at the items of its rarest required tag or alternatives, or at every item if it has none, as with a bare `:none_of`. A new rule looks only at the items that have its tags, and a repeated one looks at none. Tagging works out all of the item's tags again, so attach many in one call.
 
 bench/main.stet files a million photos with 8 tags each in about 3 s and 1.3 GB. A search that finds a thousand then takes 1 ms with its counts, and one that finds them all takes 0.4 s.

@@ -70,7 +70,7 @@ pub fn candidates<K: Key + Copy + Owned>(index: Index<K>, query: Query) -> Set<K
     }
   }
 
-  tags = try cover(index, query)
+  tags = Set.of(try cover(index, query)).into_list()
   var keys = Set<K>()
   for at, tag in tags {
     invariant every key: K {

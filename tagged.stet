@@ -216,8 +216,11 @@ pub fn Collection.imply(edit self, tag: Text, implied: Text) fails Conflict<K> {
     }
   }
 
-  gained = closure(@implied, [implied])
+  if @implied.has(tag, implied) { return }
   affected = @items.keys_with(tag)
+
+  // `implied` may lead to many tags, so they're only worked out if an item would gain them.
+  gained = if affected.is_empty() { Set<Text>() } else { closure(@implied, [implied]) }
   for at, key in affected {
     invariant every done in affected[..at] {
       is_consistent_with(@families, @items.by_key[done].tags, gained)
@@ -322,10 +325,11 @@ pub fn Collection.exclude(edit self, family: Text, tags: [Text]) fails Conflict<
       }
   }
 
-  joining = Set.of(tags)
-  for at, tag in tags {
+  // Any clash involves a new member, so only their items are checked.
+  joining = Set.of(tags).filter(tag => not @families.has(tag, family))
+  for tag in joining {
     invariant every _, item in @items.by_key {
-      if tags[..at].any(done => item.tags.has(done)) {
+      if (any done in joining { not _rest.has(done) and item.tags.has(done) }) {
         has_one_at_most(@families, family, joining, item.tags)
       }
     }
@@ -341,6 +345,7 @@ pub fn Collection.exclude(edit self, family: Text, tags: [Text]) fails Conflict<
     }
   }
 
+  prove every _, item in @items.by_key { has_one_at_most(@families, family, joining, item.tags) }
   for at, tag in tags {
     invariant every member: Text {
       every name: Text {
