@@ -24,6 +24,10 @@ pub proof fn count_is_narrowed_size<K: Key + Ordered + Copy + Owned>(
   }
 
   prove every key: K { kept.has(key) == narrow.has(key) }
+
+  // Without these two, the search for a proof can reach its limit for Text keys.
+  prove every key in kept { narrow.has(key) }
+  prove every key in narrow { kept.has(key) }
   same_members_sorted(kept, narrow, (a, b) => a < b)
 }
 
