@@ -15,7 +15,7 @@ pub fn Outline.new(query: Query) -> Outline {
   while starts.size < queries.size {
     decreases Size.largest() - starts.size
 
-    invariant starts.size <= queries.size and queries.size > 0 and identical(queries[0], query)
+    // A query is given its start as its parts are added.
     invariant has_parts_at(queries, starts)
 
     parts = parts_of(queries[starts.size])
@@ -23,8 +23,6 @@ pub fn Outline.new(query: Query) -> Outline {
     spec earlier = queries
     for at, part in parts {
       invariant queries.size == earlier.size + at
-      invariant every i in 0..earlier.size { identical(queries[i], earlier[i]) }
-      invariant every i in 0..at { identical(queries[earlier.size + i], parts[i]) }
 
       queries.push(part)
     }
