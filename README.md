@@ -69,17 +69,19 @@ The proofs are checked for Int and Text keys. To rely on one for another type of
 
 `stet add` doesn't run the proofs, so it says that the package "has 1 call of `panic` and 1 loop that may not terminate".
 - The loop tests an item against a query. It's proved to end, and a program that says `must terminate` can use it.
-- The `panic` is for a key in the index that has no item. It's proved unreachable for Int and Text keys.
+- The `panic` is for a key in the index that has no item. It's proved unreachable for Int and Text keys, so your function can `claim never panics`, as in test/strict_user.sh. But a release under `must not panic` still rejects it.
 
 ## What's only tested
 - A Conflict's message.
 - That narrow searches and new rules don't look at every item, and that a rule is cheap if it's a repeat or no item has its tags. The times below were measured by hand.
 - That the example above prints what it says, and can be released from a new project (test/new_user.sh).
-- That a program with no claims of its own can be released without proving any of the package's, whatever its keys (test/key_types.sh). slow/own_keys.sh releases one with claims, whose keys are records and hashes. It takes over a minute, so run it by hand after changing a proof.
+- That a program with no claims of its own can be released, for nine types of key (test/key_types.sh). slow/own_keys.sh releases one with claims, whose keys are records and hashes. It takes over a minute, so run it by hand after changing a proof.
 
 The tests also compare the package with a plain model, over generated histories and queries, and across saving and reloading.
 
 ## Speed
-A search looks at the items of its rarest required tag or alternatives, or at every item if it has none, as with a bare `:none_of`. A new rule looks only at the items that have its tags, and a repeated one looks at none. Tagging works out all of the item's tags again, so attach many in one call.
+A search looks at the items of its rarest required tag or alternatives, or at every item if it has none, as with a bare `:none_of`. It tests each of them against the query, part by part, so an `:any_of` of 10,000 tags that finds 10,000 items takes 0.4 s, and ten times as many of both take 44 s.
+
+A new rule looks only at the items that have its tags, and a repeated one looks at none. A tagging or a new implication works out all of each affected item's tags again, so attach many in one call, and declare implications before you load items.
 
 bench/main.stet files a million photos with 8 tags each in about 3 s and 1.3 GB. A search that finds a thousand then takes 1 ms with its counts, and one that finds them all takes 0.4 s.
