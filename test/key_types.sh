@@ -51,8 +51,10 @@ END
 stet release > released.txt 2>&1 || { cat released.txt; exit 1; }
 
 # A proof that goes through for these keys may not for others, so such a program mustn't need any.
-# A `proved require` in the package's modules would give it some.
-if grep '^Proved' released.txt; then exit 1; fi
+# A `proved require` in the package would give it some, and so would a guard that rests on a claim.
+if grep -E '^Proved|proofs/found' released.txt; then exit 1; fi
+(cd "$package" && stet check -v tagged.stet) > checked.txt 2>&1
+if grep 'prover of claims to show that the guard' checked.txt; then exit 1; fi
 
 for _ in $(seq "$(grep -c '^  make_every_call<' src/main.stet)"); do cat <<'END'; done > expected.txt
 true 1 [("bug", 1), ("work", 1)]
