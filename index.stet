@@ -102,14 +102,14 @@ fn cover<K: Key + Copy + Owned>(index: Index<K>, query: Query) -> List<Text>? {
     }
 
     if not is_needed[at] { continue }
-    start = outline.starts[at]
+    parts = outline.spans[at]
     match inner {
       :tag(tag) => tags.push(tag)
-      :all_of(parts) => {
-        cheapest = try costs[start..start + parts.size].find_min_by(cost => cost)
-        is_needed[start + cheapest] = true
+      :all_of(_) => {
+        cheapest = try costs[parts.start..parts.end].find_min_by(cost => cost)
+        is_needed[parts.start + cheapest] = true
       }
-      :any_of(parts) => is_needed[start..start + parts.size].fill(true)
+      :any_of(_) => is_needed[parts.start..parts.end].fill(true)
       :none_of(_) => return none
     }
   }
@@ -124,12 +124,12 @@ fn cover_costs<K: Key + Copy + Owned>(index: Index<K>, outline: Outline) -> List
 
   var costs = List<Size>.filled(outline.queries.size, 0)
   for at, query in reverse outline.queries {
-    start = outline.starts[at]
+    parts = outline.spans[at]
     costs[at] = match query {
       :tag(tag) => index.get(tag)?.size else 0
-      :all_of(parts) => costs[start..start + parts.size].min() else Size.largest()
-      :any_of(parts) =>
-        Size.of(costs[start..start + parts.size].sum(cost => i128(cost))) else Size.largest()
+      :all_of(_) => costs[parts.start..parts.end].min() else Size.largest()
+      :any_of(_) =>
+        Size.of(costs[parts.start..parts.end].sum(cost => i128(cost))) else Size.largest()
       :none_of(_) => Size.largest()
     }
   }

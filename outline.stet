@@ -2,33 +2,39 @@
 
 import ./query { Query }
 
-// `queries` has a query and all those inside it, outermost first. The parts of `queries[at]` are
-// side by side, from `starts[at]` on.
-pub type Outline { pub readonly queries: List<read Query>, pub readonly starts: List<Size> }
-  claim @starts.size == @queries.size and has_parts_at(@queries, @starts)
+// The positions of a query's parts, which are side by side.
+pub data Span { start: Size, end: Size } where start <= end
+
+// `queries` has a query and all those inside it, outermost first, and `spans` says where each one's
+// parts are. The bounds are in a `where`, so that a user's release needs no claims to prove them.
+pub type Outline { pub readonly queries: List<read Query>, pub readonly spans: List<Span> }
+  where spans.size == queries.size and every span in spans { span.end <= queries.size }
+  claim has_parts_at(@queries, @spans)
 
 pub fn Outline.new(query: Query) -> Outline {
-  claim result.queries.size > 0 and identical(result.queries[0], query)
+  claim result.queries.size > 0
+  claim identical(result.queries[0], query)
 
-  var queries = List<read Query>(), starts = List<Size>()
+  var queries = List<read Query>(), spans = List<Span>()
   queries.push(query)
-  while starts.size < queries.size {
-    decreases Size.largest() - starts.size
+  while spans.size < queries.size {
+    decreases Size.largest() - spans.size
 
-    // A query is given its start as its parts are added.
-    invariant has_parts_at(queries, starts)
+    // A query is given its span once its parts have been added.
+    invariant spans.size <= queries.size and every span in spans { span.end <= queries.size }
+    invariant has_parts_at(queries, spans)
 
-    parts = parts_of(queries[starts.size])
-    starts.push(queries.size)
-    spec earlier = queries
-    for at, part in parts {
-      invariant queries.size == earlier.size + at
+    start = queries.size
+    for at, part in parts_of(queries[spans.size]) {
+      invariant queries.size == start + at
 
       queries.push(part)
     }
+
+    spans.push(Span { start, end: queries.size })
   }
 
-  Outline { queries, starts }
+  Outline { queries, spans }
 }
 
 fn parts_of(query: Query) -> [Query] {
@@ -38,11 +44,12 @@ fn parts_of(query: Query) -> [Query] {
   }
 }
 
-spec fn has_parts_at(queries: [read Query], starts: [Size]) -> Bool {
-  starts.size <= queries.size and every at, start in starts {
+spec fn has_parts_at(queries: [read Query], spans: [Span]) -> Bool {
+  spans.size <= queries.size and every at, span in spans {
     parts = parts_of(queries[at])
-    at < start
-      and start + parts.size <= queries.size
-      and every i in 0..parts.size { identical(queries[start + i], parts[i]) }
+    at < span.start
+      and span.end == span.start + parts.size
+      and span.end <= queries.size
+      and every i in 0..parts.size { identical(queries[span.start + i], parts[i]) }
   }
 }
