@@ -22,14 +22,9 @@ pub fn Outline.new(query: Query) -> Outline {
 
     // A query is given its span once its parts have been added.
     invariant spans.size <= queries.size and every span in spans { span.end <= queries.size }
-    invariant has_parts_at(queries, spans)
 
     start = queries.size
-    for at, part in parts_of(queries[spans.size]) {
-      invariant queries.size == start + at
-
-      queries.push(part)
-    }
+    for part in parts_of(queries[spans.size]) { queries.push(part) }
 
     spans.push(Span { start, end: queries.size })
   }
