@@ -1,10 +1,7 @@
 # Notes
 
 ## Open questions
-- **Is a rule that no item could ever satisfy refused?** An example is "wontfix implies open" beside "wontfix implies closed". SPEC.md only refuses what would give *an item* two exclusive tags, so the rule is accepted while no item has wontfix, and each later tagging with wontfix is refused.
-- **What if a new family clashes with tags that an item already has?** SPEC.md only names taggings and implications. The family is refused in the same way, naming the item, since otherwise rule 2 would break.
-- **Which tags are "further" tags?** Every tag that some item of the result has is counted, even one that the query names or that would keep every item. Any other tag counts 0.
-- **Do queries or items with many thousands of tags have to be fast?** SPEC.md gives no sizes. A search's time grows with its items times its query's parts, and a change's with all the tags of each item that it touches (README.md has figures). The alternative is to combine the index's sets, and to update an item's tags in place.
+None.
 
 ## Rules that must always hold
 1. An item has a tag exactly as long as I attached it, or attached one that leads to it by implications.
@@ -14,14 +11,24 @@
 5. The count beside a tag is the number of items that I get if I narrow the query by that tag.
 6. Changing one item's tags leaves the other items alone, and changing a rule never changes which tags I attached.
 7. If I replay a collection's items, direct tags and rules in any order, nothing is refused, and I get the same collection.
+8. An edit or an undo makes all of its changes or none, is refused only if an item would have two exclusive tags, and touches no other item and no rule.
+9. A move detaches only what stands in its way. With nothing to attach besides, it's refused only if its own tags, with what they imply, clash.
+10. A preview tells exactly what the edit would do, and undoing an edit straight away gives back the collection that I had.
 
 ## Other rules that a user would notice
+- A rule that no item could satisfy, such as "wontfix implies open" beside "wontfix implies closed", is accepted while no item breaks it. Each later tagging with wontfix is refused.
+- A family that an item already breaks is refused, naming the item.
+- Every tag that some item of a result has is counted, even one that the query names or that would keep every item. Any other tag counts 0.
+- Queries and items with many thousands of tags needn't be fast, so long as README.md gives the limit.
 - Any text is a tag or a family's name, even an empty one. They're compared exactly, so "Dog" and "dog" differ.
 - Tags needn't be declared. One that no item has matches nothing.
 - An item stays when its last tag is detached, and then matches queries such as "not dog".
 - Repeating a tagging, an implication or a family's member is accepted, and changes nothing.
 - A tag may be in several families. Two tags exclude each other only if they share one.
 - `remove_implication` withdraws only what was declared, and not a chain that has the same effect.
-- If several items stand in a change's way, the refusal names one of them. For an implication, it's the one with the least key. If the item would have several clashes, which one is named can depend on the order in which its tags and the rules came.
+- If several items stand in a new rule's way, the refusal names one of them. For an implication, it's the one with the least key. An edit's or an undo's refusal names them all.
+- If an item would have several clashes, which one is named can depend on the order in which its tags and the rules came, but never on the order of an edit's lists.
+- An undo treats a tag that was gained or lost as just that tag. It doesn't follow implications as a drop does, and pushes nothing aside as a move does.
+- A report isn't tied to its collection or to its items' history. It can be undone twice, and applies to an item that was removed and added again under the same key.
 - `ranked_counts` puts tags with equal counts in ascending order.
 - Text is ordered by its bytes, so "Z" comes before "a", and "10" before "9".
