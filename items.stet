@@ -1,5 +1,6 @@
 // The items and their index, which only change together.
 
+import ./edits { Report, Selection }
 import ./implications { Implications, closure, is_closure }
 import ./index { Index, candidates, reindex }
 import ./query { Query }
@@ -65,6 +66,21 @@ pub inline fn Items.refresh(edit self, implications: Implications, keys: [K]) {
     invariant @is_refreshed(old self, implications, keys[..at])
 
     @put(key, Item(implications, @item(key).direct))
+  }
+}
+
+// Makes a report's changes to its items.
+pub inline fn Items.apply(edit self, implications: Implications, report: Report<K>) {
+  for key, change in report {
+    @put(key, Item(implications, change.applied_to(@item(key).direct)))
+  }
+}
+
+// Returns the keys of the selected items, each once and in ascending order.
+pub fn Items.selected(self, selection: Selection<K>) -> List<K> {
+  match selection {
+    :matching(query) => @matching(query)
+    :keys(keys) => Set.of(keys).into_list().filter(key => @by_key.has(key)).sorted()
   }
 }
 

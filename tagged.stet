@@ -2,7 +2,7 @@
 //
 // A tag that you attach to an item is direct. The item also has each tag that its direct tags
 // imply, for as long as they do. A change that would give an item two tags of one family is refused
-// with a Conflict, and then nothing changes.
+// with a Conflict, or a Refusal that lists them, and then nothing changes.
 
 pub module
 
@@ -12,6 +12,7 @@ part proofs/tagged
 must only panic explicitly
 must terminate
 
+import ./edits { find_change }
 import ./families {
   Clash, Families, find_clash, find_clash_on_joining, is_consistent, is_consistent_with,
   has_one_at_most,
@@ -23,6 +24,10 @@ import ./query
 
 pub type Query = query.Query
 pub type Found<K> = found.Found<K>
+pub type Selection<K> = edits.Selection<K>
+pub type Edit = edits.Edit
+pub type Change = edits.Change
+pub type Report<K: Key> = edits.Report<K>
 
 // K is the type of the items' keys, such as a file's name or an issue's number.
 pub type Collection<K: Key + Ordered + Copy + Owned> {
@@ -46,6 +51,14 @@ Conflict<K: Shown> is Shown {
   fn text(self) -> Text {
     "item {@item} can't be both {@first} and {@second}, which exclude each other in {@family}"
   }
+}
+
+// Why an edit was refused. It has one Conflict for each item in the way, in ascending order of
+// keys.
+pub data Refusal<K> { conflicts: List<Conflict<K>> }
+
+Refusal<K: Shown> is Shown {
+  fn text(self) -> Text { @conflicts.map(each => each.text()).join("; ") }
 }
 
 fn conflict<K: Copy + Owned>(item: K, clash: Clash) -> Conflict<K> {
@@ -197,6 +210,33 @@ pub fn Collection.remove(edit self, key: K) -> ignorable Bool {
   claim not @has(key) and @differs_only_at(old self, key)
 
   @items.remove(key)
+}
+
+// Edits all of the selected items or none of them, and reports what changed. It never adds or
+// removes an item.
+pub fn Collection.edit_items(
+  edit self,
+  selection: Selection<K>,
+  request: Edit,
+) -> ignorable Report<K> fails Refusal<K> {
+  report = @preview(selection, request)
+  @items.apply(@implied, report)
+  report
+}
+
+// Gives the report or the refusal that `edit_items` would, and changes nothing.
+pub fn Collection.preview(self, selection: Selection<K>, request: Edit) -> Report<K>
+    fails Refusal<K> {
+  attached = Set.of(request.attach)
+  var report = Report<K>()
+  for key in @items.selected(selection) {
+    if find_change(@items.item(key).direct, Set(), attached) is some(change) {
+      report[key] = change
+    }
+  }
+
+  @refuse_clashes(report)
+  report
 }
 
 // Declares that every item with `tag` also has `implied`, now and later. If several items stand in
@@ -365,6 +405,17 @@ pub fn Collection.remove_from_family(edit self, family: Text, tag: Text) -> igno
   claim @families.is_after_removing(old @families, tag, family)
 
   @families.remove(tag, family)
+}
+
+// Fails if these changes would leave any item with two tags of one family.
+inline fn Collection.refuse_clashes(self, report: Report<K>) fails Refusal<K> {
+  var conflicts = List<Conflict<K>>()
+  for key, change in report {
+    tags = closure(@implied, change.applied_to(@items.item(key).direct))
+    if find_clash(@families, tags) is some(clash) { conflicts.push(conflict(key, clash)) }
+  }
+
+  if not conflicts.is_empty() { fail Refusal { conflicts } }
 }
 
 // Returns an item's direct tags as they're stored, or no tags if there's no such item.

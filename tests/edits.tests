@@ -1,0 +1,124 @@
+// Edits of many items, with previews and undo.
+
+import tagged { Collection, Conflict, Edit, Refusal, Report, Selection }
+
+// An item's key, the direct tags that it lost, and those that it gained.
+type Row = (Int, List<Text>, List<Text>)
+
+fn tracker() -> Collection<Int> {
+  var issues = Collection<Int>.new()
+  issues.imply("triage", "open")
+  issues.imply("wontfix", "closed")
+  issues.imply("regression", "bug")
+  issues.exclude("status", ["open", "closed"])
+  issues.exclude("priority", ["low", "high"])
+
+  // They're out of order, so that a report has to sort them.
+  issues.tag(4, ["open", "low", "docs"])
+  issues.tag(2, ["regression", "open", "high"])
+  issues.tag(5, [])
+  issues.tag(3, ["wontfix", "bug"])
+  issues.tag(1, ["triage", "bug"])
+  issues
+}
+
+// `==` on a Report would ignore its order.
+fn rows(report: Report<Int>) -> List<Row> {
+  report.map((key, change) => (key, change.lost, change.gained))
+}
+
+fn having(tag: Text) -> Selection<Int> { :matching(:tag(tag)) }
+
+fn everything() -> Selection<Int> { :matching(:all_of([])) }
+
+fn status_refusal(keys: [Int]) -> Refusal<Int> {
+  Refusal {
+    conflicts: keys.map(item => Conflict {
+      item,
+      family: "status",
+      first: "closed",
+      second: "open",
+    }),
+  }
+}
+
+fn refusal_of(
+  edit issues: Collection<Int>,
+  selection: Selection<Int>,
+  request: Edit,
+) -> Refusal<Int>? {
+  _ = issues.edit_items(selection, request) catch refusal { return refusal }
+  none
+}
+
+fn expect_unchanged(issues: Collection<Int>) {
+  original = tracker()
+  expect issues.search(:all_of([])) == original.search(:all_of([]))
+  for key in 1..=5 {
+    expect issues.direct_tags(key) == original.direct_tags(key)
+    expect issues.tags(key) == original.tags(key)
+  }
+
+  expect issues.implications() == original.implications()
+  expect issues.family_members() == original.family_members()
+}
+
+test "an attached tag becomes direct, even where it was implied" {
+  var issues = tracker()
+  report = issues.edit_items(having("open"), Edit { attach: ["open", "docs", "open"] })
+  expect rows(report) == [(1, [], ["docs", "open"]), (2, [], ["docs"])]
+  expect issues.direct_tags(1) == ["bug", "docs", "open", "triage"]
+  expect issues.search(:tag("docs")).keys == [1, 2, 4]
+}
+
+test "a repeated key counts once, and a key with no item is passed over" {
+  var issues = tracker()
+  report = issues.edit_items(:keys([5, 9, 3, 5]), Edit { attach: ["docs"] })
+  expect rows(report) == [(3, [], ["docs"]), (5, [], ["docs"])]
+  expect not issues.has(9)
+}
+
+test "the query picks its items before anything changes" {
+  var issues = tracker()
+  report = issues.edit_items(:matching(:none_of([:tag("bug")])), Edit { attach: ["regression"] })
+  expect rows(report) == [(4, [], ["regression"]), (5, [], ["regression"])]
+}
+
+test "a refusal lists every item in the way, and nothing changes" {
+  var issues = tracker()
+  expect refusal_of(edit issues, everything(), Edit { attach: ["closed"] })
+    == status_refusal([1, 2, 4])
+  expect issues.tags(5) == []
+  expect_unchanged(issues)
+}
+
+test "an item with several clashes is listed once, whatever the order of the tags" {
+  var issues = tracker()
+  one = refusal_of(edit issues, :keys([2, 2]), Edit { attach: ["closed", "low"] })
+  other = refusal_of(edit issues, :keys([2]), Edit { attach: ["low", "closed", "low"] })
+  expect one?.conflicts.size == 1 and one == other
+}
+
+test "an edit of no items, or with no tags, is accepted with an empty report" {
+  var issues = tracker()
+  nothing = each(having("nosuchtag"), :keys([]), :keys([9]))
+  expect rows(issues.edit_items(nothing, Edit { attach: ["open", "closed"] })) == []
+  expect rows(issues.edit_items(everything(), Edit {})) == []
+  expect_unchanged(issues)
+}
+
+test "a preview gives the edit's refusal" {
+  issues = tracker()
+  _ = issues.preview(everything(), Edit { attach: ["closed"] }) catch refusal {
+    expect refusal == status_refusal([1, 2, 4])
+    return
+  }
+
+  expect false
+}
+
+test "a refusal's message names each item" {
+  expect "{status_refusal([1, 2])}"
+    == "item 1 can't be both closed and open, which exclude each other in status; "
+      + "item 2 can't be both closed and open, which exclude each other in status"
+}
