@@ -5,6 +5,9 @@ import ./relation { Relation }
 // Links each tag to the names of the families that it's in.
 pub type Families = Relation<Text>
 
+// Links the names of families to some of their tags.
+pub type Members = Relation<Text>
+
 // Two different tags of one family, in ascending order.
 pub data Clash { family: Text, first: Text, second: Text }
 
@@ -92,6 +95,23 @@ pub fn find_clash_on_joining(
   }
 
   none
+}
+
+// Returns these tags by their families. It doesn't look at a family's other members.
+pub fn members_among(families: Families, tags: Set<Text>) -> Members {
+  var members = Members.new()
+  for tag in tags {
+    names = families.get(tag) else continue
+    for family in names { members.add(family, tag) }
+  }
+
+  members
+}
+
+// Returns whether a tag shares a family with any of these members, other than itself.
+pub fn excludes_any(families: Families, tag: Text, members: Members) -> Bool {
+  families.get(tag) is some(names)
+    and names.any(family => members.get(family) is some(tags) and tags.any(other => other != tag))
 }
 
 // Whether no two of these tags are in one family.

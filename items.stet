@@ -112,6 +112,13 @@ pub fn Items.keys_with(self, tag: Str) -> List<K> {
   if @index.get(tag) is some(keys) { keys.keys().sorted() } else { [] }
 }
 
+// Returns each tag that's direct on any of these items.
+pub inline fn Items.direct_tags_of(self, keys: [K]) -> Set<Text> {
+  var tags = Set<Text>()
+  for key in keys { tags.extend(@item(key).direct) }
+  tags
+}
+
 // Returns each tag that any of these items has, with the number of them that have it.
 pub inline fn Items.count_tags(self, keys: [K]) -> Map<Text, Int> {
   claim every tag: Text {

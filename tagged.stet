@@ -12,7 +12,7 @@ part proofs/tagged
 must only panic explicitly
 must terminate
 
-import ./edits { find_change }
+import ./edits { detached_among, find_change }
 import ./families {
   Clash, Families, find_clash, find_clash_on_joining, is_consistent, is_consistent_with,
   has_one_at_most,
@@ -227,10 +227,12 @@ pub fn Collection.edit_items(
 // Gives the report or the refusal that `edit_items` would, and changes nothing.
 pub fn Collection.preview(self, selection: Selection<K>, request: Edit) -> Report<K>
     fails Refusal<K> {
-  attached = Set.of(request.attach)
+  keys = @items.selected(selection)
+  detached = detached_among(@implied, @families, request, @items.direct_tags_of(keys))
+  attached = Set.of(request.move_to + request.attach)
   var report = Report<K>()
-  for key in @items.selected(selection) {
-    if find_change(@items.item(key).direct, Set(), attached) is some(change) {
+  for key in keys {
+    if find_change(@items.item(key).direct, detached, attached) is some(change) {
       report[key] = change
     }
   }

@@ -122,3 +122,80 @@ test "a refusal's message names each item" {
     == "item 1 can't be both closed and open, which exclude each other in status; "
       + "item 2 can't be both closed and open, which exclude each other in status"
 }
+
+fn closing() -> Edit { Edit { move_to: ["closed"] } }
+
+fn closed_bugs() -> List<Row> {
+  [(1, ["triage"], ["closed"]), (2, ["open"], ["closed"]), (3, [], ["closed"])]
+}
+
+test "a move detaches what stands in its way" {
+  var issues = tracker()
+  expect rows(issues.edit_items(having("bug"), closing())) == closed_bugs()
+  expect issues.search(:tag("open")).keys == [4]
+  bugs = issues.search(:tag("bug"))
+  expect bugs.count("closed") == 3 and bugs.count("open") == 0
+  expect rows(issues.edit_items(having("bug"), closing())) == []
+}
+
+test "a preview gives the edit's report" {
+  issues = tracker()
+  expect rows(issues.preview(having("bug"), closing())) == closed_bugs()
+  expect_unchanged(issues)
+}
+
+test "a move clears the way for what its tags imply, in each family" {
+  var issues = tracker()
+  report = issues.edit_items(:keys([4, 2, 9, 4]), Edit { move_to: ["wontfix", "low"] })
+  expect rows(report) == [(2, ["high", "open"], ["low", "wontfix"]), (4, ["open"], ["wontfix"])]
+  expect not issues.has(9)
+}
+
+test "a move whose own tags clash is refused, unless it has no items" {
+  var issues = tracker()
+  both = Edit { move_to: ["triage", "closed"] }
+  expect refusal_of(edit issues, :keys([5]), both) == status_refusal([5])
+  expect rows(issues.edit_items(having("nosuchtag"), both)) == []
+  expect_unchanged(issues)
+}
+
+test "an attached tag pushes nothing aside, even beside a move" {
+  var issues = tracker()
+  refusal = refusal_of(edit issues, :keys([2, 4]), Edit { move_to: ["closed"], attach: ["low"] })
+  expect refusal?.conflicts
+    == [Conflict { item: 2, family: "priority", first: "high", second: "low" }]
+  expect_unchanged(issues)
+}
+
+test "a drop detaches each tag that leads to it" {
+  var issues = tracker()
+  report = issues.edit_items(having("open"), Edit { drop: ["open"] })
+  expect rows(report) == [(1, ["triage"], []), (2, ["open"], []), (4, ["open"], [])]
+  expect issues.search(:tag("open")).keys == []
+}
+
+test "a drop follows chains and cycles, but not backward" {
+  var issues = tracker()
+  issues.imply("bug", "work")
+  issues.imply("work", "bug")
+  expect rows(issues.preview(:keys([1, 2]), Edit { drop: ["work"] }))
+    == [(1, ["bug"], []), (2, ["regression"], [])]
+  expect rows(issues.preview(:keys([2, 4]), Edit { drop: ["triage"] })) == []
+}
+
+test "an attached tag may bring back a dropped one" {
+  var issues = tracker()
+  report = issues.edit_items(having("bug"), Edit { drop: ["bug"], attach: ["regression"] })
+  expect rows(report) == [(1, ["bug"], ["regression"]), (3, ["bug"], ["regression"])]
+  expect issues.search(:tag("bug")).keys == [1, 2, 3]
+}
+
+test "only an item's final tags are judged" {
+  var issues = tracker()
+  report = issues.edit_items(:keys([1]), Edit { drop: ["open", "bug"], attach: ["closed"] })
+  expect rows(report) == [(1, ["bug", "triage"], ["closed"])]
+
+  // The move detaches open, but it's attached again.
+  reopening = Edit { move_to: ["closed"], attach: ["open"] }
+  expect refusal_of(edit issues, :keys([4]), reopening) == status_refusal([4])
+}
