@@ -241,6 +241,15 @@ pub fn Collection.preview(self, selection: Selection<K>, request: Edit) -> Repor
   report
 }
 
+// Detaches the tags that a report's items gained and attaches those that they lost, for all of the
+// items that still exist or for none. It reports what really changed, so undoing that is a redo.
+pub fn Collection.undo(edit self, report: Report<K>) -> ignorable Report<K> fails Refusal<K> {
+  reversal = @reversal_of(report)
+  @refuse_clashes(reversal)
+  @items.apply(@implied, reversal)
+  reversal
+}
+
 // Declares that every item with `tag` also has `implied`, now and later. If several items stand in
 // the way, the Conflict names the one with the least key.
 pub fn Collection.imply(edit self, tag: Text, implied: Text) fails Conflict<K> {
@@ -407,6 +416,18 @@ pub fn Collection.remove_from_family(edit self, family: Text, tag: Text) -> igno
   claim @families.is_after_removing(old @families, tag, family)
 
   @families.remove(tag, family)
+}
+
+// Returns the changes that undoing a report would make now.
+fn Collection.reversal_of(self, report: Report<K>) -> Report<K> {
+  var reversal = Report<K>()
+  for entry in report.entry_list().sorted_by(each => each.key) {
+    item = @items.by_key.get(entry.key) else continue
+    found = find_change(item.direct, Set.of(entry.value.gained), Set.of(entry.value.lost))
+    if found is some(change) { reversal[entry.key] = change }
+  }
+
+  reversal
 }
 
 // Fails if these changes would leave any item with two tags of one family.

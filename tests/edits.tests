@@ -1,6 +1,6 @@
 // Edits of many items, with previews and undo.
 
-import tagged { Collection, Conflict, Edit, Refusal, Report, Selection }
+import tagged { Change, Collection, Conflict, Edit, Refusal, Report, Selection }
 
 // An item's key, the direct tags that it lost, and those that it gained.
 type Row = (Int, List<Text>, List<Text>)
@@ -198,4 +198,66 @@ test "only an item's final tags are judged" {
   // The move detaches open, but it's attached again.
   reopening = Edit { move_to: ["closed"], attach: ["open"] }
   expect refusal_of(edit issues, :keys([4]), reopening) == status_refusal([4])
+}
+
+fn refusal_to_undo(edit issues: Collection<Int>, report: Report<Int>) -> Refusal<Int>? {
+  _ = issues.undo(report) catch refusal { return refusal }
+  none
+}
+
+test "an undo gives the collection back, and undoing that is a redo" {
+  var issues = tracker()
+  report = issues.edit_items(having("bug"), closing())
+  undone = issues.undo(report)
+  expect rows(undone)
+    == [(1, ["closed"], ["triage"]), (2, ["closed"], ["open"]), (3, ["closed"], [])]
+  expect_unchanged(issues)
+  expect issues.has_tag(3, "closed")
+  expect rows(issues.undo(undone)) == closed_bugs()
+}
+
+test "a late undo keeps other tags, passes over removed items, and may be refused" {
+  var issues = tracker()
+  report = issues.edit_items(having("bug"), closing())
+  issues.tag(1, ["docs"])
+  issues.tag(2, ["wontfix"])
+  issues.remove(3)
+  expect refusal_to_undo(edit issues, report) == status_refusal([2])
+  expect issues.has_tag(1, "closed")
+
+  issues.untag(2, "wontfix")
+  expect rows(issues.undo(report)) == [(1, ["closed"], ["triage"]), (2, ["closed"], ["open"])]
+  expect issues.direct_tags(1) == ["bug", "docs", "triage"] and not issues.has(3)
+}
+
+test "an undo reports only what really changed" {
+  var issues = tracker()
+  report = issues.edit_items(having("bug"), closing())
+  issues.untag(1, "closed")
+  issues.set_tags(2, ["open"])
+  expect rows(issues.undo(report)) == [(1, [], ["triage"]), (3, ["closed"], [])]
+  expect rows(issues.undo(report)) == []
+}
+
+test "an undo is judged by the current rules" {
+  var issues = tracker()
+  report = issues.edit_items(having("open"), Edit { drop: ["open"] })
+  issues.imply("bug", "closed")
+  expect refusal_to_undo(edit issues, report) == status_refusal([1, 2])
+  expect issues.direct_tags(4) == ["docs", "low"]
+}
+
+test "an undo applies to an item that was removed and added again" {
+  var issues = tracker()
+  report = issues.edit_items(:keys([1]), closing())
+  issues.remove(1)
+  issues.tag(1, ["docs"])
+  expect rows(issues.undo(report)) == [(1, [], ["triage"])]
+}
+
+test "a report that a user built may be out of order, and have repeats" {
+  var issues = tracker(), report = Report<Int>()
+  report[5] = Change { lost: ["low", "docs", "low"], gained: [] }
+  report[3] = Change { lost: ["bug"], gained: ["wontfix", "bug", "wontfix"] }
+  expect rows(issues.undo(report)) == [(3, ["wontfix"], []), (5, [], ["docs", "low"])]
 }
