@@ -1,8 +1,8 @@
-// Compares the package with a slow model that's written from SPEC.md. The model stores only what it
-// was told, tries each change on a copy, and calls nothing of the package's.
+// Compares the package with a slow model that's written from SPEC.md and the rules for edits. It
+// stores only what it was told, tries each change on a copy, and calls nothing of the package's.
 
 import random
-import tagged { Collection, Conflict, Query }
+import tagged { Collection, Conflict, Edit, Query, Refusal, Report, Selection }
 import ./saving { reloaded }
 
 // There are few of each, so that steps often meet.
@@ -30,7 +30,11 @@ type Model {
 }
 
 fn Model.tags(self, key: Int) -> List<Tag> {
-  var tags = Tag.all.filter(tag => @attached.has((key, tag)))
+  @reached(Tag.all.filter(tag => @attached.has((key, tag))))
+}
+
+fn Model.reached(self, direct: [Tag]) -> List<Tag> {
+  var tags = Tag.all.filter(tag => direct.has(tag))
   for _ in Tag.all {
     tags = Tag.all.filter(tag => tags.has(tag) or tags.any(by => @implications.has((by, tag))))
   }
@@ -105,13 +109,17 @@ fn apply(edit real: Collection<Int>, step: Step) -> Bool? {
   none
 }
 
+fn expect_real_clash(proposed: Model, conflict: Conflict<Int>) {
+  family = Family.from_name(conflict.family) else panic("no such family")
+  clashing = names(proposed.tags_in(conflict.item, family))
+  expect clashing.has(conflict.first) and clashing.has(conflict.second)
+  expect conflict.first < conflict.second
+}
+
 fn take_step(edit real: Collection<Int>, edit model: Model, step: Step) {
   proposed = model.after(step)
   answer = apply(edit real, step) catch refusal {
-    family = Family.from_name(refusal.family) else panic("no such family")
-    clashing = names(proposed.tags_in(refusal.item, family))
-    expect clashing.has(refusal.first) and clashing.has(refusal.second)
-    expect refusal.first < refusal.second
+    expect_real_clash(proposed, refusal)
     if step is :imply(_, _) { expect proposed.keys_with_clashes().min() == refusal.item }
     return
   }
@@ -214,5 +222,187 @@ fn random_filter(edit rng: random.Rng, depth: Int) -> Filter {
     1 => :either(left, right)
     2 => :lacks(right)
     else => right
+  }
+}
+
+type Choice = matching(Filter) | keys(List<Key>)
+type Request { choice: Choice, drop: List<Tag>, move_to: List<Tag>, attach: List<Tag> }
+
+// An undo's number picks one of the earlier reports.
+type Action = step(Step) | edit_items(Request) | undo(u8)
+
+// An item's key, the direct tags that it lost, and those that it gained.
+type Row = (Int, List<Text>, List<Text>)
+
+fn Model.excludes(self, one: Tag, other: Tag) -> Bool {
+  one != other
+    and Family.all.any(family => @members.has((family, one)) and @members.has((family, other)))
+}
+
+fn Model.after_edit(self, request: Request) -> Model {
+  var next = self
+  for key in @keys {
+    is_chosen = match request.choice {
+      :matching(filter) => filter.accepts(@tags(key))
+      :keys(keys) => keys.any(listed => listed == key)
+    }
+
+    if not is_chosen { continue }
+    for tag in Tag.all {
+      for led_to in @reached([tag]) {
+        is_in_the_way = @reached(request.move_to).any(other => @excludes(led_to, other))
+        if request.drop.has(led_to) or is_in_the_way { next.attached.swap_remove((key, tag)) }
+      }
+    }
+
+    for tag in request.move_to + request.attach { next.attached.add((key, tag)) }
+  }
+
+  next
+}
+
+fn Model.after_undo(take self, report: Report<Int>) -> Model {
+  for key, change in report {
+    for tag in Tag.all {
+      if change.gained.has(tag.name) { @attached.swap_remove((key, tag)) }
+      if change.lost.has(tag.name) and @keys.has(key) { @attached.add((key, tag)) }
+    }
+  }
+
+  self
+}
+
+fn Model.rows_since(self, before: Model) -> List<Row> {
+  lost = before.attached.difference(@attached)
+  gained = @attached.difference(before.attached)
+  @keys.keys()
+    .sorted()
+    .map(key => (key, names_at(lost, key), names_at(gained, key)))
+    .filter(row => row.1.size + row.2.size > 0)
+}
+
+fn names_at(pairs: Set<(Int, Tag)>, key: Int) -> List<Text> {
+  names(Tag.all.filter(tag => pairs.has((key, tag))))
+}
+
+fn rows(report: Report<Int>) -> List<Row> {
+  report.map((key, change) => (key, change.lost, change.gained))
+}
+
+fn Choice.selection(self) -> Selection<Int> {
+  match self {
+    :matching(filter) => :matching(filter.query())
+    :keys(keys) => :keys(keys.map(key => Int(key)))
+  }
+}
+
+type Outcome = accepted(Report<Int>) | refused(Refusal<Int>)
+
+fn outcome_of(call: fn() -> Report<Int> fails Refusal<Int>) -> Outcome {
+  :accepted(call() catch refusal { return :refused(refusal) })
+}
+
+// Checks an edit's or an undo's outcome, and keeps the report and the new state if it was accepted.
+fn settle(outcome: Outcome, proposed: Model, edit model: Model, edit reports: List<Report<Int>>) {
+  match outcome {
+    :accepted(report) => {
+      expect proposed.keys_with_clashes() == [] and rows(report) == proposed.rows_since(model)
+      if not report.is_empty() { reports.push(report) }
+      model = proposed
+    }
+    :refused(refusal) => {
+      expect not refusal.conflicts.is_empty()
+      expect refusal.conflicts.map(each => each.item) == proposed.keys_with_clashes().sorted()
+      for conflict in refusal.conflicts { expect_real_clash(proposed, conflict) }
+    }
+  }
+}
+
+fn take_action(
+  edit real: Collection<Int>,
+  edit model: Model,
+  edit reports: List<Report<Int>>,
+  action: Action,
+) {
+  match action {
+    :step(step) => take_step(edit real, edit model, step)
+    :edit_items(request) => {
+      selection = request.choice.selection()
+      (drop, move_to, attach) = (names(request.drop), names(request.move_to), names(request.attach))
+      reordered = Edit {
+        drop: drop.reversed(),
+        move_to: move_to.reversed(),
+        attach: attach.reversed() + attach,
+      }
+
+      previewed = outcome_of(() => real.preview(selection, reordered))
+      outcome = outcome_of(() => real.edit_items(selection, Edit { drop, move_to, attach }))
+      expect outcome == previewed
+      if outcome is :accepted(report) {
+        var restored = copy real
+        restored.undo(report)
+        expect_same_state(restored, model)
+      } else if request.attach.is_empty() {
+        arriving = model.reached(request.move_to)
+        expect arriving.any(one => arriving.any(other => model.excludes(one, other)))
+      }
+
+      settle(outcome, model.after_edit(request), edit model, edit reports)
+    }
+    :undo(pick) => {
+      if reports.is_empty() { return }
+      report = reports[reports.size - 1 - pick % reports.size]
+      settle(
+        outcome_of(() => real.undo(report)),
+        model.after_undo(report),
+        edit model,
+        edit reports,
+      )
+    }
+  }
+}
+
+test "edits and undos agree with the model" (actions: List<Action>, filter: Filter) {
+  var real = Collection<Int>.new(), model = Model {}, reports = List<Report<Int>>()
+  for action in actions {
+    take_action(edit real, edit model, edit reports, action)
+    expect_same_state(real, model)
+  }
+
+  expect_same_search(real, model, filter)
+}
+
+test "edits and undos agree with the model over long runs" {
+  var rng = random.new(each(20..30)), real = Collection<Int>.new(), model = Model {}
+  var reports = List<Report<Int>>()
+  for _ in 0..400 {
+    take_action(edit real, edit model, edit reports, random_action(edit rng))
+    expect_same_state(real, model)
+    expect_same_search(real, model, random_filter(edit rng, 1))
+  }
+}
+
+fn random_tags(edit rng: random.Rng) -> List<Tag> {
+  List.filled_by(rng.below(3), _ => random_tag(edit rng))
+}
+
+fn random_action(edit rng: random.Rng) -> Action {
+  choice: Choice = if rng.below(2) == 0 {
+    :matching(random_filter(edit rng, 2))
+  } else {
+    :keys(List<Key>.filled_by(rng.below(6), _ => rng.below(4)))
+  }
+
+  request = Request {
+    choice,
+    drop: random_tags(edit rng),
+    move_to: random_tags(edit rng),
+    attach: random_tags(edit rng),
+  }
+
+  match rng.below(6) {
+    0 | 1 => :edit_items(request)
+    2 => :undo(u8(rng.below(8)))
+    else => :step(random_step(edit rng))
   }
 }
