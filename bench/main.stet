@@ -1,7 +1,7 @@
 // Times each call on a made-up photo library. The argument is the number of photos, which is a
 // million by default.
 
-import tagged { Collection, Query }
+import tagged { Collection, Conflict, Edit, Query, Refusal, Report, Selection }
 
 type BadArguments {}
 
@@ -9,7 +9,7 @@ BadArguments is Shown {
   fn text(self) -> LogLine { "expected the number of photos, or no arguments" }
 }
 
-fn timed(label: Str, work: fn() -> Int fails tagged.Conflict<Int>) {
+fn timed(label: Str, work: fn() -> Int fails Conflict<Int> | Refusal<Int>) {
   start = Clock.monotonic()
   answer = work()
   Console.print("{label}: {answer} in {Clock.monotonic() - start}")
@@ -55,6 +55,24 @@ fn main() {
 
   for (label, query) in searches {
     timed("search {label}", () => photos.search(query).keys.size)
+  }
+
+  rating = Edit { move_to: ["0 stars"] }
+  selections: List<(Text, Selection<Int>)> = [
+    ("ten keys", :keys(List.filled_by(10, n => 7 + n * 35))),
+    ("one rating", :matching(:tag("4 stars"))),
+    ("every animal", :matching(:tag("animal"))),
+  ]
+
+  for (label, selection) in selections {
+    var report = Report<Int>()
+    timed("preview a move of {label}", () => photos.preview(selection, rating).size)
+    timed("make it", () => {
+      report = photos.edit_items(selection, rating)
+      report.size
+    })
+
+    timed("undo it", () => photos.undo(report).size)
   }
 
   timed("100 implications on albums", () => {

@@ -1,7 +1,7 @@
 // Inputs far larger than the generated ones.
 
 import random
-import tagged { Collection, Conflict, Query }
+import tagged { Collection, Conflict, Edit, Query, Selection }
 
 test "one item among many refuses an implication" {
   var issues = Collection<Int>.new()
@@ -114,4 +114,49 @@ test "rules about tags that no item has are cheap, in any shape and order" {
   expect photos.implications().size == Set.of(rules).size
   for (tag, other) in rules { photos.remove_implication(tag, other) }
   expect photos.implications() == []
+}
+
+test "all of a search's many results can be closed, and opened again" {
+  var issues = Collection<Int>.new()
+  issues.imply("triage", "open")
+  issues.exclude("status", ["open", "closed"])
+  for key in 0..50_000 { issues.tag(key, ["triage", "own {key}"]) }
+  everything = Selection<Int>.matching(:all_of([]))
+  _ = issues.edit_items(everything, Edit { attach: ["closed"] }) catch refusal {
+    expect refusal.conflicts.size == 50_000
+  }
+
+  report = issues.edit_items(everything, Edit { move_to: ["closed"] })
+  expect report.size == 50_000 and issues.search(:tag("open")).keys == []
+  issues.undo(report)
+  expect issues.search(:tag("open")).keys.size == 50_000
+}
+
+test "an edit by key doesn't look at other items, or at rules that it doesn't reach" {
+  var issues = Collection<Int>.new()
+  issues.exclude("status", List.filled_by(30_000, n => "stage {n}") + ["open", "closed"])
+  for n in 0..30_000 { issues.imply("stage {n}", "common") }
+  for key in 0..30_000 { issues.tag(key, ["open", "common"]) }
+  request = Edit { drop: ["common"], move_to: ["closed"] }
+  for key in 0..30_000 {
+    expect issues.preview(:keys([key]), request).size == 1
+    expect issues.undo(issues.edit_items(:keys([key]), request)).size == 1
+  }
+}
+
+test "repeats in an edit's lists aren't worked through for each item" {
+  var issues = Collection<Int>.new()
+  for key in 0..10_000 { issues.tag(key, ["own {key}"]) }
+  repeated = List<Text>.filled(300_000, "common")
+  keys = List.filled_by(300_000, n => n % 10_000)
+  request = Edit { drop: repeated, move_to: repeated, attach: repeated }
+  expect issues.edit_items(:keys(keys), request).size == 10_000
+}
+
+test "an edit's query can be deeper than the stack" {
+  var issues = Collection<Int>.new(), query = Query.tag("bug")
+  issues.tag(1, ["bug"])
+  for _ in 0..1_000_000 { query = :all_of([query]) }
+  expect issues.edit_items(:matching(query), Edit { drop: ["bug"] }).size == 1
+  expect issues.search(query).keys == []
 }
