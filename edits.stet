@@ -1,7 +1,7 @@
 // Edits of many items at once, and what they do to each item's direct tags.
 
-import ./families { Families, excludes_any, members_among }
-import ./implications { Implications, closure }
+import ./families { Families, excludes, excludes_any, members_among }
+import ./implications { Implications, closure, is_supported }
 import ./query { Query }
 
 // The items to edit. A repeated key counts once, and a key with no item is passed over.
@@ -30,17 +30,41 @@ pub fn detached_among(
   request: Edit,
   direct: Set<Text>,
 ) -> Set<Text> {
+  claim every tag: Text {
+    result.has(tag) == (direct.has(tag) and is_detached(implications, families, request, tag))
+  }
+
   dropped = Set.of(request.drop)
   arriving = members_among(families, closure(implications, request.move_to))
-  direct.filter(
-    tag => closure(implications, [tag])
-      .any(reached => dropped.has(reached) or excludes_any(families, reached, arriving))
-  )
+  var detached = Set<Text>()
+  for tag in direct {
+    invariant every each: Text {
+      detached.has(each)
+        == (direct.has(each)
+          and not _rest.has(each)
+          and is_detached(implications, families, request, each))
+    }
+
+    reached = closure(implications, [tag])
+    is_dropped = reached.any(each => dropped.has(each))
+    is_in_way = reached.any(each => excludes_any(families, each, arriving))
+    prove is_dropped == any each in request.drop { is_supported(implications, [tag], each) }
+    prove is_in_way == stands_in_way(implications, families, tag, request.move_to)
+    if is_dropped or is_in_way { detached.add(tag) }
+  }
+
+  detached
 }
 
 // Returns what really changes if some tags are detached and then some are attached, or none if the
 // direct tags end as they began.
 pub fn find_change(direct: [Text], detached: Set<Text>, attached: Set<Text>) -> Change? {
+  claim is_difference(
+    result,
+    direct,
+    tag => attached.has(tag) or (direct.has(tag) and not detached.has(tag)),
+  )
+
   had = Set.of(direct)
   lost = had.filter(tag => detached.has(tag) and not attached.has(tag))
   gained = attached.difference(had)
@@ -50,6 +74,53 @@ pub fn find_change(direct: [Text], detached: Set<Text>, attached: Set<Text>) -> 
 
 // Returns an item's direct tags after this change, each once.
 internal fn Change.applied_to(self, direct: [Text]) -> List<Text> {
+  claim every tag: Text {
+    result.has(tag) == (@gained.has(tag) or (direct.has(tag) and not @lost.has(tag)))
+  }
+
+  claim result.all_distinct(tag => tag)
+
   lost = Set.of(@lost)
   Set.of(direct.filter(tag => not lost.has(tag)) + @gained).into_list()
+}
+
+// Whether an edit detaches this direct tag, though it may then attach it again.
+pub spec fn is_detached(
+  implications: Implications,
+  families: Families,
+  request: Edit,
+  tag: Text,
+) -> Bool {
+  (any dropped in request.drop { is_supported(implications, [tag], dropped) })
+    or stands_in_way(implications, families, tag, request.move_to)
+}
+
+// Whether a tag, or one that it implies, excludes one of `targets` or a tag that they imply.
+pub spec fn stands_in_way(
+  implications: Implications,
+  families: Families,
+  tag: Text,
+  targets: [Text],
+) -> Bool {
+  any one: Text {
+    any other: Text {
+      is_supported(implications, [tag], one)
+        and is_supported(implications, targets, other)
+        and excludes(families, one, other)
+    }
+  }
+}
+
+// Whether `found` says just how two lists of direct tags differ, and is none if they don't.
+pub spec fn is_difference(found: Change?, before: [Text], is_after: fn(Text) -> Bool) -> Bool {
+  change = found else return every tag: Text { before.has(tag) == is_after(tag) }
+  change.lost.size + change.gained.size > 0
+    and change.lost.strictly_sorted((a, b) => a < b)
+    and change.gained.strictly_sorted((a, b) => a < b)
+    and (every tag: Text {
+      change.lost.has(tag) == (before.has(tag) and not is_after(tag))
+    })
+    and every tag: Text {
+      change.gained.has(tag) == (is_after(tag) and not before.has(tag))
+    }
 }

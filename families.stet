@@ -99,10 +99,34 @@ pub fn find_clash_on_joining(
 
 // Returns these tags by their families. It doesn't look at a family's other members.
 pub fn members_among(families: Families, tags: Set<Text>) -> Members {
+  claim every name: Text {
+    every each: Text {
+      result.has(name, each) == (tags.has(each) and families.has(each, name))
+    }
+  }
+
   var members = Members.new()
   for tag in tags {
+    invariant every name: Text {
+      every each: Text {
+        members.has(name, each)
+          == (tags.has(each) and not _rest.has(each) and families.has(each, name))
+      }
+    }
+
     names = families.get(tag) else continue
-    for family in names { members.add(family, tag) }
+    spec earlier = members
+    for family in names {
+      invariant every name: Text {
+        every each: Text {
+          members.has(name, each)
+            == (earlier.has(name, each)
+              or (each == tag and names.has(name) and not _rest.has(name)))
+        }
+      }
+
+      members.add(family, tag)
+    }
   }
 
   members
@@ -110,8 +134,18 @@ pub fn members_among(families: Families, tags: Set<Text>) -> Members {
 
 // Returns whether a tag shares a family with any of these members, other than itself.
 pub fn excludes_any(families: Families, tag: Text, members: Members) -> Bool {
+  claim result == any family: Text {
+    any other: Text {
+      other != tag and families.has(tag, family) and members.has(family, other)
+    }
+  }
+
   families.get(tag) is some(names)
     and names.any(family => members.get(family) is some(tags) and tags.any(other => other != tag))
+}
+
+pub spec fn excludes(families: Families, one: Text, other: Text) -> Bool {
+  one != other and any family: Text { families.has(one, family) and families.has(other, family) }
 }
 
 // Whether no two of these tags are in one family.

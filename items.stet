@@ -1,6 +1,6 @@
 // The items and their index, which only change together.
 
-import ./edits { Report, Selection }
+import ./edits { Change, Report, Selection }
 import ./implications { Implications, closure, is_closure }
 import ./index { Index, candidates, reindex }
 import ./query { Query }
@@ -71,13 +71,34 @@ pub inline fn Items.refresh(edit self, implications: Implications, keys: [K]) {
 
 // Makes a report's changes to its items.
 pub inline fn Items.apply(edit self, implications: Implications, report: Report<K>) {
+  claim every key: K {
+    if report.get(key) is some(change) {
+      @has_changed(old self, implications, key, change)
+    } else {
+      identical(@by_key.get(key), (old @by_key).get(key))
+    }
+  }
+
   for key, change in report {
+    invariant every each: K {
+      if report.get(each) is some(made) and not _rest.has(each) {
+        @has_changed(old self, implications, each, made)
+      } else {
+        identical(@by_key.get(each), (old @by_key).get(each))
+      }
+    }
+
     @put(key, Item(implications, change.applied_to(@item(key).direct)))
   }
 }
 
 // Returns the keys of the selected items, each once and in ascending order.
 pub fn Items.selected(self, selection: Selection<K>) -> List<K> {
+  claim every key: K { result.has(key) == @is_selected(selection, key) }
+  claim every i in 0..result.size {
+    every j in 0..i { result[j] < result[i] }
+  }
+
   match selection {
     :matching(query) => @matching(query)
     :keys(keys) => Set.of(keys).into_list().filter(key => @by_key.has(key)).sorted()
@@ -114,8 +135,19 @@ pub fn Items.keys_with(self, tag: Str) -> List<K> {
 
 // Returns each tag that's direct on any of these items.
 pub inline fn Items.direct_tags_of(self, keys: [K]) -> Set<Text> {
+  claim every key in keys {
+    @by_key.get(key) is some(item) and every tag in item.direct { result.has(tag) }
+  }
+
   var tags = Set<Text>()
-  for key in keys { tags.extend(@item(key).direct) }
+  for at, key in keys {
+    invariant every done in keys[..at] {
+      @by_key.get(done) is some(item) and every tag in item.direct { tags.has(tag) }
+    }
+
+    tags.extend(@item(key).direct)
+  }
+
   tags
 }
 
@@ -170,4 +202,29 @@ pub spec fn Items.is_refreshed(
       identical(@by_key.get(key), before.by_key.get(key))
     }
   }
+}
+
+pub spec fn Items.is_selected(self, selection: Selection<K>, key: K) -> Bool {
+  @by_key.get(key) is some(item) and match selection {
+    :matching(query) => query.is_met_by(item.tags)
+    :keys(keys) => keys.has(key)
+  }
+}
+
+// Whether an item has had this change since `before`, and has just the tags that are now supported.
+pub spec fn Items.has_changed(
+  self,
+  before: Items<K>,
+  implications: Implications,
+  key: K,
+  change: Change,
+) -> Bool {
+  @by_key.get(key) is some(item)
+    and before.by_key.get(key) is some(was)
+    and item.direct.all_distinct(tag => tag)
+    and is_closure(implications, item.direct, item.tags)
+    and every tag: Text {
+      item.direct.has(tag)
+        == (change.gained.has(tag) or (was.direct.has(tag) and not change.lost.has(tag)))
+    }
 }

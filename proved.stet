@@ -3,8 +3,8 @@
 part proofs/replay
 
 import ./tagged {
-  Collection, Query, implied_is_in_whole, part_has_fewer_tags, part_supports_less,
-  size_is_number_of_keys,
+  Collection, Edit, Query, Report, Selection, implied_is_in_whole, part_has_fewer_tags,
+  part_supports_less, size_is_number_of_keys,
 }
 
 // Each count is the size of the narrowed query.
@@ -79,12 +79,15 @@ pub proof fn everything_is_found<K: Key + Ordered + Copy + Owned>(collection: Co
 }
 
 // Each of the package's calls, with any arguments.
-pub type Call<K> =
+pub type Call<K: Key> =
   | new
   | tag(K, List<Text>)
   | set_tags(K, List<Text>)
   | untag(K, Text)
   | remove(K)
+  | edit_items(Selection<K>, Edit)
+  | preview(Selection<K>, Edit)
+  | undo(Report<K>)
   | imply(Text, Text)
   | remove_implication(Text, Text)
   | exclude(Text, List<Text>)
@@ -114,6 +117,9 @@ fn make_call<K: Key + Ordered + Copy + Owned>(edit collection: Collection<K>, ca
     :set_tags(key, tags) => collection.set_tags(key, tags)
     :untag(key, tag) => collection.untag(key, tag)
     :remove(key) => collection.remove(key)
+    :edit_items(selection, request) => collection.edit_items(selection, request)
+    :preview(selection, request) => _ = collection.preview(selection, request)
+    :undo(report) => collection.undo(report)
     :imply(tag, implied) => collection.imply(tag, implied)
     :remove_implication(tag, implied) => collection.remove_implication(tag, implied)
     :exclude(family, tags) => collection.exclude(family, tags)

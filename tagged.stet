@@ -12,7 +12,7 @@ part proofs/tagged
 must only panic explicitly
 must terminate
 
-import ./edits { detached_among, find_change }
+import ./edits { detached_among, find_change, is_detached, is_difference }
 import ./families {
   Clash, Families, find_clash, find_clash_on_joining, is_consistent, is_consistent_with,
   has_one_at_most,
@@ -219,24 +219,44 @@ pub fn Collection.edit_items(
   selection: Selection<K>,
   request: Edit,
 ) -> ignorable Report<K> fails Refusal<K> {
+  spec before = old self
+
+  claim if succeeds {
+    @is_after(before, key => before.direct_after_edit(selection, request, key))
+  }
+
+  claim if succeeds {
+    before.is_report(result, key => before.direct_after_edit(selection, request, key))
+  }
+
+  claim if fails { identical(self, before) }
+  claim if fails Refusal(refusal) {
+    before.is_refusal(refusal, key => before.direct_after_edit(selection, request, key))
+  }
+
   report = @preview(selection, request)
   @items.apply(@implied, report)
+  proof changes_leave_no_clash(before, @items, report)
   report
 }
 
 // Gives the report or the refusal that `edit_items` would, and changes nothing.
 pub fn Collection.preview(self, selection: Selection<K>, request: Edit) -> Report<K>
     fails Refusal<K> {
-  keys = @items.selected(selection)
-  detached = detached_among(@implied, @families, request, @items.direct_tags_of(keys))
-  attached = Set.of(request.move_to + request.attach)
-  var report = Report<K>()
-  for key in keys {
-    if find_change(@items.item(key).direct, detached, attached) is some(change) {
-      report[key] = change
-    }
+  claim if succeeds {
+    @is_report(result, key => @direct_after_edit(selection, request, key))
   }
 
+  claim if succeeds {
+    every key, _ in result { @is_clash_free(@direct_after(result, key)) }
+  }
+
+  claim if fails Refusal(refusal) {
+    @is_refusal(refusal, key => @direct_after_edit(selection, request, key))
+  }
+
+  report = @changes_for(selection, request)
+  proof report_gives_same_tags(self, report, key => @direct_after_edit(selection, request, key))
   @refuse_clashes(report)
   report
 }
@@ -244,9 +264,26 @@ pub fn Collection.preview(self, selection: Selection<K>, request: Edit) -> Repor
 // Detaches the tags that a report's items gained and attaches those that they lost, for all of the
 // items that still exist or for none. It reports what really changed, so undoing that is a redo.
 pub fn Collection.undo(edit self, report: Report<K>) -> ignorable Report<K> fails Refusal<K> {
+  spec before = old self
+
+  claim if succeeds {
+    @is_after(before, key => before.direct_after_undo(report, key))
+  }
+
+  claim if succeeds {
+    before.is_report(result, key => before.direct_after_undo(report, key))
+  }
+
+  claim if fails { identical(self, before) }
+  claim if fails Refusal(refusal) {
+    before.is_refusal(refusal, key => before.direct_after_undo(report, key))
+  }
+
   reversal = @reversal_of(report)
+  proof report_gives_same_tags(self, reversal, key => @direct_after_undo(report, key))
   @refuse_clashes(reversal)
   @items.apply(@implied, reversal)
+  proof changes_leave_no_clash(before, @items, reversal)
   reversal
 }
 
@@ -418,13 +455,68 @@ pub fn Collection.remove_from_family(edit self, family: Text, tag: Text) -> igno
   @families.remove(tag, family)
 }
 
-// Returns the changes that undoing a report would make now.
+// Returns the changes that an edit asks for, whether or not they clash.
+fn Collection.changes_for(self, selection: Selection<K>, request: Edit) -> Report<K> {
+  claim @is_report(result, key => @direct_after_edit(selection, request, key))
+
+  keys = @items.selected(selection)
+  detached = detached_among(@implied, @families, request, @items.direct_tags_of(keys))
+  attached = Set.of(request.move_to + request.attach)
+  var report = Report<K>()
+  for at, key in keys {
+    invariant is_ascending(report)
+    invariant every done, _ in report { keys[..at].has(done) }
+    invariant every done in keys[..at] {
+      is_difference(
+        report.get(done),
+        @direct_list(done),
+        tag => @direct_after_edit(selection, request, done).has(tag),
+      )
+    }
+
+    found = find_change(@items.item(key).direct, detached, attached)
+    prove is_difference(
+      found,
+      @direct_list(key),
+      tag => @direct_after_edit(selection, request, key).has(tag),
+    )
+    if found is some(change) { report[key] = change }
+  }
+
+  report
+}
+
+// Returns the changes that undoing a report asks for, whether or not they clash.
 fn Collection.reversal_of(self, report: Report<K>) -> Report<K> {
+  claim @is_report(result, key => @direct_after_undo(report, key))
+
+  entries = report.entry_list().sorted_by(entry => entry.key)
+  prove entries.strictly_sorted((a, b) => a.key < b.key)
+  prove every entry in entries { identical(report.get(entry.key), some(entry.value)) }
+  prove every key, _ in report {
+    any entry in entries { entry.key == key }
+  }
+
   var reversal = Report<K>()
-  for entry in report.entry_list().sorted_by(each => each.key) {
-    item = @items.by_key.get(entry.key) else continue
-    found = find_change(item.direct, Set.of(entry.value.gained), Set.of(entry.value.lost))
-    if found is some(change) { reversal[entry.key] = change }
+  for at, entry in entries {
+    invariant is_ascending(reversal)
+    invariant every key, _ in reversal {
+      @has(key) and any done in entries[..at] { done.key == key }
+    }
+
+    invariant every done in entries[..at] {
+      is_difference(
+        reversal.get(done.key),
+        @direct_list(done.key),
+        tag => @direct_after_undo(report, done.key).has(tag),
+      )
+    }
+
+    (key, made) = (entry.key, entry.value)
+    item = @items.by_key.get(key) else continue
+    found = find_change(item.direct, Set.of(made.gained), Set.of(made.lost))
+    prove is_difference(found, @direct_list(key), tag => @direct_after_undo(report, key).has(tag))
+    if found is some(change) { reversal[key] = change }
   }
 
   reversal
@@ -432,10 +524,40 @@ fn Collection.reversal_of(self, report: Report<K>) -> Report<K> {
 
 // Fails if these changes would leave any item with two tags of one family.
 inline fn Collection.refuse_clashes(self, report: Report<K>) fails Refusal<K> {
+  claim if succeeds {
+    every key, _ in report { @is_clash_free(@direct_after(report, key)) }
+  }
+
+  claim if fails Refusal(refusal) {
+    if is_ascending(report) { @is_refusal(refusal, key => @direct_after(report, key)) }
+  }
+
   var conflicts = List<Conflict<K>>()
   for key, change in report {
-    tags = closure(@implied, change.applied_to(@items.item(key).direct))
-    if find_clash(@families, tags) is some(clash) { conflicts.push(conflict(key, clash)) }
+    invariant every each in conflicts {
+      @has(each.item)
+        and report.has(each.item)
+        and not _rest.has(each.item)
+        and @is_clash(each, @direct_after(report, each.item))
+    }
+
+    invariant every done, _ in report {
+      _rest.has(done)
+        or @is_clash_free(@direct_after(report, done))
+        or any each in conflicts { each.item == done }
+    }
+
+    invariant if is_ascending(report) { conflicts.strictly_sorted((a, b) => a.item < b.item) }
+
+    direct = change.applied_to(@items.item(key).direct)
+    proof implying.same_tags_support_same(@implied, direct, @direct_after(report, key))
+    if find_clash(@families, closure(@implied, direct)) is some(clash) {
+      conflicts.push(conflict(key, clash))
+    }
+  }
+
+  prove every key, _ in @items.by_key {
+    report.has(key) or @is_clash_free(@direct_after(report, key))
   }
 
   if not conflicts.is_empty() { fail Refusal { conflicts } }
@@ -504,4 +626,76 @@ pub spec fn Collection.has_room_for(self, key: K, added: Text) -> Bool {
       }
     }
   }
+}
+
+// Whether an item with these direct tags would have no two tags of one family.
+pub spec fn Collection.is_clash_free(self, direct: [Text]) -> Bool {
+  every one: Text {
+    every other: Text {
+      every family: Text {
+        if is_supported(@implied, direct, one)
+            and is_supported(@implied, direct, other)
+            and @families.has(one, family)
+            and @families.has(other, family) {
+          one == other
+        }
+      }
+    }
+  }
+}
+
+// The direct tags that an edit would leave an item with.
+pub spec fn Collection.direct_after_edit(
+  self,
+  selection: Selection<K>,
+  request: Edit,
+  key: K,
+) -> [Text] {
+  if not @items.is_selected(selection, key) { return @direct_list(key) }
+  @direct_list(key).filter(tag => not is_detached(@implied, @families, request, tag))
+    + request.move_to
+    + request.attach
+}
+
+// The direct tags that undoing a report would leave an item with.
+pub spec fn Collection.direct_after_undo(self, report: Report<K>, key: K) -> [Text] {
+  if not @has(key) { return [] }
+  change = report.get(key) else return @direct_list(key)
+  @direct_list(key).filter(tag => not change.gained.has(tag)) + change.lost
+}
+
+// The direct tags that making a report's changes would leave an item with.
+pub spec fn Collection.direct_after(self, report: Report<K>, key: K) -> [Text] {
+  change = report.get(key) else return @direct_list(key)
+  @direct_list(key).filter(tag => not change.lost.has(tag)) + change.gained
+}
+
+// Whether the rules and the keys are as they were, and each item has just these direct tags.
+pub spec fn Collection.is_after(self, before: Collection<K>, direct: fn(K) -> [Text]) -> Bool {
+  identical(@implied, before.implied) and identical(@families, before.families) and every key: K {
+    @has(key) == before.has(key)
+      and every tag: Text { @has_direct_tag(key, tag) == direct(key).has(tag) }
+  }
+}
+
+// Whether a report says just what would change if each item were given these direct tags.
+pub spec fn Collection.is_report(self, report: Report<K>, direct: fn(K) -> [Text]) -> Bool {
+  is_ascending(report) and (every key, _ in report { @has(key) }) and every key: K {
+    is_difference(report.get(key), @direct_list(key), tag => direct(key).has(tag))
+  }
+}
+
+// Whether some items would have a clash if they were given these direct tags, and a refusal lists
+// just those, in order, each with a clash that it would have.
+pub spec fn Collection.is_refusal(self, refusal: Refusal<K>, direct: fn(K) -> [Text]) -> Bool {
+  refusal.conflicts.size > 0
+    and refusal.conflicts.strictly_sorted((a, b) => a.item < b.item)
+    and (every each in refusal.conflicts { @has(each.item) and @is_clash(each, direct(each.item)) })
+    and every key, _ in @items.by_key {
+      @is_clash_free(direct(key)) or any each in refusal.conflicts { each.item == key }
+    }
+}
+
+spec fn is_ascending<K: Key + Ordered + Copy + Owned>(report: Report<K>) -> Bool {
+  report.keys().strictly_sorted((a, b) => a < b)
 }

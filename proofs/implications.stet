@@ -261,3 +261,14 @@ proof fn chain_splits(
     chain_splits(implications, both, left, right, Steps { count: steps.count - 1 })
   }
 }
+
+// The order and repeats of direct tags make no difference to what they support.
+pub proof fn same_tags_support_same(implications: Implications, one: [Text], other: [Text]) {
+  require every tag in one { other.has(tag) }, every tag in other { one.has(tag) }
+  claim every tag: Text {
+    is_supported(implications, one, tag) == is_supported(implications, other, tag)
+  }
+
+  less_supports_less(implications, one, implications, other)
+  less_supports_less(implications, other, implications, one)
+}

@@ -105,3 +105,58 @@ pub proof fn size_is_number_of_keys<K: Key + Ordered + Copy + Owned>(
   pigeonhole(keys, key => key, stored)
   pigeonhole(stored, key => key, keys)
 }
+
+// Making a report's changes gives each item the tags that the report was worked out from.
+proof fn report_gives_same_tags<K: Key + Ordered + Copy + Owned>(
+  collection: Collection<K>,
+  report: Report<K>,
+  direct: fn(K) -> [Text],
+) {
+  require collection.is_report(report, direct)
+
+  // This follows from the line above for any real text, but `direct` could give any list at all.
+  require every key: K {
+    every tag in direct(key) { collection.direct_after(report, key).has(tag) }
+  }
+
+  claim every key: K {
+    every tag: Text {
+      is_supported(collection.implied, collection.direct_after(report, key), tag)
+        == is_supported(collection.implied, direct(key), tag)
+    }
+  } by {
+    prove is_difference(report.get(key), collection.direct_list(key), each => direct(key).has(each))
+    prove every each in collection.direct_after(report, key) { direct(key).has(each) }
+
+    implying.same_tags_support_same(
+      collection.implied,
+      collection.direct_after(report, key),
+      direct(key),
+    )
+  }
+}
+
+// Changes that were found to be free of clashes leave none.
+proof fn changes_leave_no_clash<K: Key + Ordered + Copy + Owned>(
+  before: Collection<K>,
+  items: Items<K>,
+  report: Report<K>,
+) {
+  require every key, _ in report { before.is_clash_free(before.direct_after(report, key)) }
+  require every key, change in report {
+    items.has_changed(before.items, before.implied, key, change)
+  }
+
+  claim every key, _ in report {
+    items.by_key.get(key) is some(item) and is_consistent(before.families, item.tags)
+  } by {
+    prove every tag in items.by_key[key].direct { before.direct_after(report, key).has(tag) }
+    prove every tag in before.direct_after(report, key) { items.by_key[key].direct.has(tag) }
+
+    implying.same_tags_support_same(
+      before.implied,
+      items.by_key[key].direct,
+      before.direct_after(report, key),
+    )
+  }
+}
