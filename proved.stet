@@ -1,9 +1,10 @@
 // Laws that span several calls. The package's users can't import this file.
 
-part proofs/replay
+part proofs/editing, proofs/replay
 
 import ./tagged {
-  Collection, Edit, Query, Report, Selection, implied_is_in_whole, part_has_fewer_tags,
+  Collection, Edit, Query, Refusal, Report, Selection, detached_tag_would_clash,
+  move_leaves_no_clash, own_tags_are_clash_free, implied_is_in_whole, part_has_fewer_tags,
   part_supports_less, size_is_number_of_keys,
 }
 

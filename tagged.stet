@@ -14,7 +14,7 @@ must terminate
 
 import ./edits { detached_among, find_change, is_detached, is_difference }
 import ./families {
-  Clash, Families, find_clash, find_clash_on_joining, is_consistent, is_consistent_with,
+  Clash, Families, excludes, find_clash, find_clash_on_joining, is_consistent, is_consistent_with,
   has_one_at_most,
 }
 import ./found

@@ -272,3 +272,36 @@ pub proof fn same_tags_support_same(implications: Implications, one: [Text], oth
   less_supports_less(implications, one, implications, other)
   less_supports_less(implications, other, implications, one)
 }
+
+// Whatever some direct tags support, one of them supports alone.
+pub proof fn support_has_a_source(implications: Implications, direct: [Text]) {
+  claim every tag: Text {
+    if is_supported(implications, direct, tag) {
+      any source in direct { is_supported(implications, [source], tag) }
+    }
+  }
+
+  prove every steps: Steps {
+    every tag: Text {
+      if is_within(implications, direct, tag, steps) {
+        any source in direct { is_within(implications, [source], tag, steps) }
+      }
+    }
+  } by {
+    chain_has_a_source(implications, direct, steps)
+  }
+}
+
+proof fn chain_has_a_source(implications: Implications, direct: [Text], steps: Steps) {
+  claim every tag: Text {
+    if is_within(implications, direct, tag, steps) {
+      any source in direct { is_within(implications, [source], tag, steps) }
+    }
+  }
+
+  decreases max(steps.count, 0)
+
+  if steps.count > 0 {
+    chain_has_a_source(implications, direct, Steps { count: steps.count - 1 })
+  }
+}

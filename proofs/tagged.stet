@@ -160,3 +160,66 @@ proof fn changes_leave_no_clash<K: Key + Ordered + Copy + Owned>(
     )
   }
 }
+
+// A move to tags that don't clash leaves an item with no clash, if nothing else is attached.
+pub proof fn move_leaves_no_clash<K: Key + Ordered + Copy + Owned>(
+  collection: Collection<K>,
+  selection: Selection<K>,
+  request: Edit,
+  key: K,
+) {
+  require request.attach.is_empty(), collection.is_clash_free(request.move_to), collection.has(key)
+  claim collection.is_clash_free(collection.direct_after_edit(selection, request, key))
+
+  rules = collection.implied
+  after = collection.direct_after_edit(selection, request, key)
+  if collection.items.is_selected(selection, key) {
+    kept = collection.direct_list(key)
+      .filter(tag => not is_detached(rules, collection.families, request, tag))
+    implying.support_splits(rules, after, kept, request.move_to)
+    implying.less_supports_less(rules, kept, rules, collection.direct_list(key))
+    implying.support_has_a_source(rules, kept)
+    prove collection.is_clash_free(kept)
+    prove every one: Text {
+      every other: Text {
+        if is_supported(rules, kept, one) and is_supported(rules, request.move_to, other) {
+          not excludes(collection.families, one, other)
+        }
+      }
+    }
+  }
+}
+
+// A tag that a move detaches couldn't have stayed beside the move's tags.
+pub proof fn detached_tag_would_clash<K: Key + Ordered + Copy + Owned>(
+  collection: Collection<K>,
+  selection: Selection<K>,
+  request: Edit,
+  key: K,
+  tag: Text,
+) {
+  require request.drop.is_empty(), collection.has_direct_tag(key, tag)
+  require not collection.direct_after_edit(selection, request, key).has(tag)
+  claim not collection.is_clash_free([tag] + request.move_to)
+
+  rules = collection.implied
+  implying.less_supports_less(rules, [tag], rules, [tag] + request.move_to)
+  implying.less_supports_less(rules, request.move_to, rules, [tag] + request.move_to)
+}
+
+// Direct tags that an item has, in any order, are free of clashes.
+pub proof fn own_tags_are_clash_free<K: Key + Ordered + Copy + Owned>(
+  collection: Collection<K>,
+  key: K,
+  direct: [Text],
+) {
+  require collection.has(key), every tag in direct { collection.direct_list(key).has(tag) }
+  claim collection.is_clash_free(direct)
+
+  implying.less_supports_less(
+    collection.implied,
+    direct,
+    collection.implied,
+    collection.direct_list(key),
+  )
+}
