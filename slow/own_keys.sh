@@ -12,7 +12,7 @@ cd user
 stet add "$package" me/tagged
 
 cat > src/main.stet <<'END'
-import me/tagged { Collection }
+import me/tagged { Collection, Edit }
 
 data Ticket { project: Text, number: Int }
 
@@ -31,12 +31,19 @@ fn bugs<K: Key + Ordered + Copy + Owned>(issues: Collection<K>) -> List<K> {
   issues.search(:tag("bug")).keys
 }
 
+fn rethink<K: Key + Ordered + Copy + Owned>(edit issues: Collection<K>, key: K) {
+  claim issues.has(key) == (old issues).has(key)
+
+  issues.undo(issues.edit_items(:keys([key]), Edit { move_to: ["idea"] }))
+}
+
 fn make_changes<K: Key + Ordered + Copy + Owned>(key: K) {
   var issues = Collection<K>.new()
   issues.imply("bug", "work")
   issues.exclude("kind", ["bug", "idea"])
   file_bug(edit issues, key)
   Console.print("{bugs(issues).size}")
+  rethink(edit issues, key)
   issues.remove_implication("bug", "work")
   issues.remove_from_family("kind", "idea")
   issues.untag(key, "bug")

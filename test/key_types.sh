@@ -11,7 +11,7 @@ cd user
 stet add "$package" me/tagged
 
 cat > src/main.stet <<'END'
-import me/tagged { Collection, Query }
+import me/tagged { Collection, Edit, Query }
 
 data Ticket { project: Text, number: Int }
 
@@ -29,6 +29,11 @@ fn make_every_call<K: Key + Ordered + Copy + Owned>(key: K) {
   Console.print("{issues.has_tag(key, "work")} {issues.has_direct_tag(key, "work")}")
   Console.print("{issues.tags(key) else []} {issues.direct_tags(key) else []}")
   Console.print("{issues.implications()} {issues.family_members()}")
+  request = Edit { move_to: ["idea"] }
+  foreseen = issues.preview(:keys([key]), request) catch _ { panic("refused") }
+  report = issues.edit_items(:matching(:tag("work")), request) catch _ { panic("refused") }
+  undone = issues.undo(report) catch _ { panic("refused") }
+  Console.print("{report == foreseen} {report.keys() == [key]} {undone.values().map(each => each.lost)}")
   issues.remove_implication("bug", "work")
   issues.remove_from_family("kind", "idea")
   issues.untag(key, "bug")
@@ -62,6 +67,7 @@ true 1 [("bug", 1), ("work", 1)]
 true false
 ["bug", "work"] ["bug"]
 [("bug", "work")] [("kind", "bug"), ("kind", "idea")]
+true true [["idea"]]
 END
 
 out/main > printed.txt

@@ -14,7 +14,7 @@ stet add "$package" me/tagged
 cat > src/main.stet <<'END'
 must terminate
 
-import me/tagged { Collection, Query }
+import me/tagged { Collection, Edit, Query }
 
 fn count_bugs(edit issues: Collection<Text>, key: Text, query: Query) -> Int {
   claim never panics
@@ -24,6 +24,8 @@ fn count_bugs(edit issues: Collection<Text>, key: Text, query: Query) -> Int {
   issues.tag(key, ["idea"])
   issues.set_tags(key, ["bug"])
   found = issues.search(query)
+  _ = issues.preview(:keys([key]), Edit { drop: ["work"] })
+  issues.undo(issues.edit_items(:matching(query), Edit { move_to: ["idea"] }))
   issues.remove_implication("bug", "work")
   issues.remove_from_family("kind", "idea")
   issues.untag(key, "bug")
