@@ -54,12 +54,58 @@ A Query is `:tag(name)`, or `:all_of(parts)`, `:any_of(parts)` or `:none_of(part
 
 A Collection lives in memory. To save one, write out `implications()`, `family_members()` and the `direct_tags` of each key in `search(:all_of([]))`, even if it has none. Replay them in any order, with `imply`, `exclude` and `tag`.
 
+## Editing many items at once
+This closes a search's results, and then undoes that.
+
+```stet
+import me/tagged { Collection, Edit, Query }
+
+fn main() {
+  var issues = Collection<Int>.new()
+  issues.imply("triage", "open")
+  issues.exclude("status", ["open", "closed"])
+  issues.tag(1, ["bug", "triage"])
+  issues.tag(2, ["bug", "open"])
+  issues.tag(3, ["docs", "open"])
+
+  bugs = Query.tag("bug")
+  report = issues.edit_items(:matching(bugs), Edit { move_to: ["closed"] })
+  for key, change in report {
+    // 1 lost ["triage"] and gained ["closed"]
+    // 2 lost ["open"] and gained ["closed"]
+    Console.print("{key} lost {change.lost} and gained {change.gained}")
+  }
+
+  Console.print("{issues.search(:tag("open")).keys}")  // [3]
+  issues.undo(report)
+  Console.print("{issues.search(:tag("open")).keys}")  // [1, 2, 3]
+}
+```
+
+| Call | What it does |
+|-|-|
+| `edit_items(selection, Edit { drop, move_to, attach })` | Edits the items of `:matching(query)` or `:keys(list)`, which are picked before anything changes. A repeated key counts once. |
+| `preview(selection, Edit { … })` | Gives the report or the refusal that the edit would, and changes nothing. |
+| `undo(report)` | Detaches the tags that each item gained and attaches those that it lost, at any later time and by the rules of that time. Other direct tags stay. Undoing its report is a redo. |
+
+None of them adds or removes an item, and a key with no item is passed over. You can leave out any of an Edit's lists, and their order and repeats make no difference.
+- `drop` detaches each direct tag that is one of these, or leads to one by implications.
+- `move_to` attaches these, and detaches what stands in their way. A direct tag does if it, or a tag that it implies, excludes one of these or a tag that they imply.
+- `attach` attaches these, and pushes nothing aside.
+
+All detaching comes first, so an attached tag may bring back a dropped one. An attached tag becomes direct even if it was already implied.
+
+Each call returns a `Report`, which is a Map from keys to `Change { lost, gained }`. It has just the items whose direct tags changed, and its keys and tags are in ascending order. If any item would end with two exclusive tags, nothing changes, and the call fails with `Refusal { conflicts }`. That has one Conflict for each such item, in ascending order of keys.
+
 ## What's proved
 The proofs are checked for Int and Text keys. To rely on one for another type of key, put a claim on your own function that makes the call, as slow/own_keys.sh does.
 - An item has a tag exactly when it's direct, or a chain of implications leads to it from a direct tag.
 - No item ever has two tags of one family, so a search for one of them never offers another.
-- A refused change leaves everything as it was. Its Conflict names an item, and two tags of one family that the change would have left it with, so nothing harmless is refused. A refused implication names the least key of the items in its way.
-- An accepted change does what the table says to the direct tags or the rules, and changes no other direct tag or rule.
+- A refused change leaves everything as it was. Each Conflict names an item, and two tags of one family that the change would have left it with, so nothing harmless is refused. A refused implication names the least key of the items in its way.
+- An accepted change does what the tables say to the direct tags or the rules, and changes no other direct tag or rule.
+- An edit or an undo changes all of its items or none, and no other item and no rule. Its report says exactly what changed, in order, and its refusal lists every item that would have a clash, once and in order.
+- With nothing to drop, a move detaches only tags that couldn't have stayed beside its own. With nothing to attach, it's refused only if its own tags, with what they imply, clash.
+- A preview gives the very report or refusal that the edit would. Undoing an edit straight away is never refused, and gives back the same items, tags and rules.
 - A search gives every matching item once, in order, and no others. `:all_of([])` finds all `size()` of them.
 - Each count is the number of the result's items that have the tag, and equals the size of the narrowed query.
 - `ranked_counts` has each count once, with the largest first, and ties in ascending order of their tags.
@@ -72,16 +118,18 @@ The proofs are checked for Int and Text keys. To rely on one for another type of
 - The `panic` is for a key in the index that has no item. It's proved unreachable for Int and Text keys, so your function can `claim never panics`, as in test/strict_user.sh. But a release under `must not panic` still rejects it.
 
 ## What's only tested
-- A Conflict's message.
-- That narrow searches and new rules don't look at every item, and that a rule is cheap if it's a repeat or no item has its tags. The times below were measured by hand.
-- That the example above prints what it says, and can be released from a new project (test/new_user.sh).
-- That a program with no claims of its own can be released, for nine types of key (test/key_types.sh). slow/own_keys.sh releases one with claims, whose keys are records and hashes. It takes over a minute, so run it by hand after changing a proof.
+- The messages of a Conflict and a Refusal, and that the order of an edit's lists doesn't affect which of an item's clashes is named.
+- That narrow searches, edits by key and new rules don't look at every item, and that a rule is cheap if it's a repeat or no item has its tags. The times below were measured by hand.
+- That the examples above print what they say, and can be released from a new project (test/new_user.sh).
+- That a program with no claims of its own can be released, for nine types of key (test/key_types.sh). slow/own_keys.sh releases one with claims, whose keys are records and hashes. It takes a few minutes, so run it by hand after changing a proof.
 
-The tests also compare the package with a plain model, over generated histories and queries, and across saving and reloading.
+The tests also compare the package with a plain model, over generated histories, edits and queries, and across saving and reloading.
 
 ## Speed
 A search looks at the items of its rarest required tag or alternatives, or at every item if it has none, as with a bare `:none_of`. It tests each of them against the query, part by part, so an `:any_of` of 10,000 tags that finds 10,000 items takes 0.4 s, and ten times as many of both take 44 s.
 
 A new rule looks only at the items that have its tags, and a repeated one looks at none. A tagging or a new implication works out all of each affected item's tags again, so attach many in one call, and declare implications before you load items.
 
-bench/main.stet files a million photos with 8 tags each in about 3 s and 1.3 GB. A search that finds a thousand then takes 1 ms with its counts, and one that finds them all takes 0.4 s.
+An edit, a preview or an undo looks only at its own items, once any query has found them. An edit follows the implications of each of their direct tags separately, so an item with 10,000 direct tags that all lie on one chain takes 3 s.
+
+bench/main.stet files a million photos with 8 tags each in about 3 s and 1.3 GB. A search that finds a thousand then takes 1 ms with its counts, and one that finds them all takes 0.4 s. Moving 200,000 of them to another tag takes 0.7 s, and so does undoing that. For ten keys, each takes under 0.1 ms.

@@ -14,12 +14,15 @@ stet add "$package" me/tagged > added.txt
 cat added.txt
 grep -qF 'has 1 call of `panic` and 1 loop that may not terminate. Its claims' added.txt
 
-# The README's example prints what its comments say.
-awk '/^```stet$/ { inside = 1; next } /^```$/ { inside = 0 } inside' "$package/README.md" > src/main.stet
-sed -n 's|.*// ||p' src/main.stet > expected.txt
-stet run src/main.stet > printed.txt
-diff expected.txt printed.txt
+for example in $(seq "$(grep -c '^```stet$' "$package/README.md")"); do
+  # Each of the README's examples prints what its comments say.
+  awk -v example="$example" '/^```stet$/ { inside = (++seen == example); next } /^```$/ { inside = 0 } inside' \
+    "$package/README.md" > src/main.stet
+  sed -n 's|.*// ||p' src/main.stet > expected.txt
+  stet run src/main.stet > printed.txt
+  diff expected.txt printed.txt
 
-# A user's release proves some of the package's claims and guards again, and has failed at that
-# while the package's own release passed.
-stet release
+  # A user's release proves some of the package's claims and guards again, and has failed at that
+  # while the package's own release passed.
+  stet release
+done
