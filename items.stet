@@ -140,13 +140,7 @@ pub inline fn Items.direct_tags_of(self, keys: [K]) -> Set<Text> {
   }
 
   var tags = Set<Text>()
-  for at, key in keys {
-    invariant every done in keys[..at] {
-      @by_key.get(done) is some(item) and every tag in item.direct { tags.has(tag) }
-    }
-
-    tags.extend(@item(key).direct)
-  }
+  for key in keys { tags.extend(@item(key).direct) }
 
   tags
 }

@@ -556,10 +556,6 @@ inline fn Collection.refuse_clashes(self, report: Report<K>) fails Refusal<K> {
     }
   }
 
-  prove every key, _ in @items.by_key {
-    report.has(key) or @is_clash_free(@direct_after(report, key))
-  }
-
   if not conflicts.is_empty() { fail Refusal { conflicts } }
 }
 

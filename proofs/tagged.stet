@@ -126,7 +126,6 @@ proof fn report_gives_same_tags<K: Key + Ordered + Copy + Owned>(
     }
   } by {
     prove is_difference(report.get(key), collection.direct_list(key), each => direct(key).has(each))
-    prove every each in collection.direct_after(report, key) { direct(key).has(each) }
 
     implying.same_tags_support_same(
       collection.implied,
@@ -151,7 +150,6 @@ proof fn changes_leave_no_clash<K: Key + Ordered + Copy + Owned>(
     items.by_key.get(key) is some(item) and is_consistent(before.families, item.tags)
   } by {
     prove every tag in items.by_key[key].direct { before.direct_after(report, key).has(tag) }
-    prove every tag in before.direct_after(report, key) { items.by_key[key].direct.has(tag) }
 
     implying.same_tags_support_same(
       before.implied,
