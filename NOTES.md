@@ -14,6 +14,8 @@ None.
 8. An edit or an undo makes all of its changes or none, is refused only if an item would have two exclusive tags, and touches no other item and no rule.
 9. A move detaches only what stands in its way. With nothing to attach besides, it's refused only if its own tags, with what they imply, clash.
 10. A preview tells exactly what the edit would do, and undoing an edit straight away gives back the collection that I had.
+11. Once a tag has been given another name, the old one is on no item and in no rule. Every item that had it has the new one, and no item has lost any other tag.
+12. Renaming to an unused name changes only the name. Searches and counts are the same under it, and renaming back gives the collection that I had.
 
 ## Other rules that a user would notice
 - A rule that no item could satisfy, such as "wontfix implies open" beside "wontfix implies closed", is accepted while no item breaks it. Each later tagging with wontfix is refused.
@@ -26,9 +28,12 @@ None.
 - Repeating a tagging, an implication or a family's member is accepted, and changes nothing.
 - A tag may be in several families. Two tags exclude each other only if they share one.
 - `remove_implication` withdraws only what was declared, and not a chain that has the same effect.
-- If several items stand in a new rule's way, the refusal names one of them. For an implication, it's the one with the least key. An edit's or an undo's refusal names them all.
+- If several items stand in a new rule's way, the refusal names one of them. For an implication or a rename, it's the one with the least key. An edit's or an undo's refusal names them all.
 - If an item would have several clashes, which one is named can depend on the order in which its tags and the rules came, but never on the order of an edit's lists.
 - An undo treats a tag that was gained or lost as just that tag. It doesn't follow implications as a drop does, and pushes nothing aside as a move does.
 - A report isn't tied to its collection or to its items' history. It can be undone twice, and applies to an item that was removed and added again under the same key.
+- A rename to a name that's in use is refused if an item would then have two exclusive tags, even an item that never had the old name. Rule 2 outranks the merge.
+- Two tags of one family can be merged, since they're then one tag. A merge that makes a rule which no item could satisfy is accepted while no item breaks it.
+- A tag that was declared to imply itself still does after a rename. Only an implication between the two names goes.
 - `ranked_counts` puts tags with equal counts in ascending order.
 - Text is ordered by its bytes, so "Z" comes before "a", and "10" before "9".
