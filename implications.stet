@@ -51,6 +51,18 @@ pub fn closure(implications: Implications, direct: [Text]) -> Set<Text> {
   tags
 }
 
+// Puts the new name for the old one on both sides of each implication, and drops any between the
+// two. The names must differ.
+pub fn rename(edit implications: Implications, old_name: Text, new_name: Text) {
+  implications.remove(old_name, new_name)
+  implications.remove(new_name, old_name)
+  implications.rename(old_name, new_name)
+  for tag in implications.names_with(old_name) {
+    implications.remove(tag, old_name)
+    implications.add(tag, new_name)
+  }
+}
+
 // Whether `tags` has just the tags that the direct ones support.
 pub spec fn is_closure(implications: Implications, direct: [Text], tags: Set<Text>) -> Bool {
   every tag: Text { tags.has(tag) == is_supported(implications, direct, tag) }

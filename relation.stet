@@ -36,6 +36,22 @@ pub fn Relation.remove(edit self, name: Str, value: read V) -> ignorable Bool {
   was_linked
 }
 
+// Moves a name's links to another name, which keeps any of its own.
+pub fn Relation.rename(edit self, old_name: Str, new_name: Str) {
+  values = @links.swap_remove(old_name) else return
+  @links.get_or_insert(new_name, Set()).add_all(values)
+}
+
+// Returns the names that are linked to a value. It looks at every name.
+pub fn Relation.names_with(self, value: read V) -> List<Text> {
+  var names = List<Text>()
+  for name, values in @links {
+    if values.has(value) { names.push(name) }
+  }
+
+  names
+}
+
 // Returns every link, in no particular order.
 pub fn Relation.pairs(self) -> List<(Text, V)> {
   claim every name: Text {
