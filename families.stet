@@ -1,5 +1,6 @@
 // Families of tags that exclude each other.
 
+import ./names { renamed }
 import ./relation { Relation }
 
 // Links each tag to the names of the families that it's in.
@@ -95,6 +96,23 @@ pub fn find_clash_on_joining(
   }
 
   none
+}
+
+// Returns a clash that these tags, which include both names, would have once the two were merged.
+// The merged tag is in the families of both, but can't clash with itself.
+pub fn find_clash_on_merging(
+  families: Families,
+  old_name: Text,
+  new_name: Text,
+  tags: Set<Text>,
+) -> Clash? {
+  if find_clash(families, tags.filter(tag => tag != old_name)) is some(clash) { return clash }
+  clash = try find_clash(families, tags.filter(tag => tag != new_name))
+  Clash(
+    clash.family,
+    renamed(clash.first, old_name, new_name),
+    renamed(clash.second, old_name, new_name),
+  )
 }
 
 // Returns these tags by their families. It doesn't look at a family's other members.

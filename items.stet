@@ -3,6 +3,7 @@
 import ./edits { Change, Report, Selection }
 import ./implications { Implications, closure, is_closure }
 import ./index { Index, candidates, reindex }
+import ./names { renamed }
 import ./query { Query }
 
 // `tags` has the direct tags and all that they imply. It's worked out afresh after each change,
@@ -27,6 +28,8 @@ pub fn Items.new() -> Items<K> { Items { by_key: Map(), index: Index<K>.new() } 
 pub fn Items.has_tag(self, key: K, tag: Str) -> Bool {
   @by_key.get(key) is some(item) and item.tags.has(tag)
 }
+
+pub fn Items.any_has_tag(self, tag: Str) -> Bool { @index.get(tag) is not none }
 
 // Returns an item whose key came from the index or a search. proved.stet shows that no call reaches
 // the panic. With `@by_key[key]` in its place, a user's release would reject the package.
@@ -89,6 +92,20 @@ pub inline fn Items.apply(edit self, implications: Implications, report: Report<
     }
 
     @put(key, Item(implications, change.applied_to(@item(key).direct)))
+  }
+}
+
+// Renames a direct tag of these items and works out their tags again, by the renamed implications.
+pub inline fn Items.rename(
+  edit self,
+  implications: Implications,
+  keys: [K],
+  old_name: Text,
+  new_name: Text,
+) {
+  for key in keys {
+    direct = @item(key).direct.map(tag => renamed(tag, old_name, new_name))
+    @put(key, Item(implications, Set.of(direct).into_list()))
   }
 }
 

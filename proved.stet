@@ -93,6 +93,7 @@ pub type Call<K: Key> =
   | remove_implication(Text, Text)
   | exclude(Text, List<Text>)
   | remove_from_family(Text, Text)
+  | rename_tag(Text, Text)
   | read_item(K, Text)
   | read_rules
   | search(Query, Text)
@@ -125,6 +126,7 @@ fn make_call<K: Key + Ordered + Copy + Owned>(edit collection: Collection<K>, ca
     :remove_implication(tag, implied) => collection.remove_implication(tag, implied)
     :exclude(family, tags) => collection.exclude(family, tags)
     :remove_from_family(family, tag) => collection.remove_from_family(family, tag)
+    :rename_tag(old_name, new_name) => collection.rename_tag(old_name, new_name)
     :read_item(key, tag) => {
       _ = (collection.has(key), collection.has_tag(key, tag), collection.has_direct_tag(key, tag))
       _ = (collection.tags(key), collection.direct_tags(key))

@@ -14,8 +14,8 @@ must terminate
 
 import ./edits { detached_among, find_change, is_detached, is_difference }
 import ./families {
-  Clash, Families, excludes, find_clash, find_clash_on_joining, is_consistent, is_consistent_with,
-  has_one_at_most,
+  Clash, Families, excludes, find_clash, find_clash_on_joining, find_clash_on_merging,
+  is_consistent, is_consistent_with, has_one_at_most,
 }
 import ./found
 import ./implications as implying { Implications, closure, is_closure, is_supported }
@@ -453,6 +453,37 @@ pub fn Collection.remove_from_family(edit self, family: Text, tag: Text) -> igno
   claim @families.is_after_removing(old @families, tag, family)
 
   @families.remove(tag, family)
+}
+
+// Gives a tag another name on every item and in every rule, and returns whether the old name was in
+// use. If the new name is in use too, the two become one tag. That's refused if an item would then
+// have two tags of one family, and the Conflict names the one with the least key.
+pub fn Collection.rename_tag(edit self, old_name: Text, new_name: Text) -> ignorable Bool
+    fails Conflict<K> {
+  if not @is_in_use(old_name) { return false }
+  if old_name == new_name { return true }
+
+  // An item that has either name gains what the other one implies, and its families.
+  affected = @items.matching(:any_of([:tag(old_name), :tag(new_name)]))
+  gained = closure(@implied, [old_name, new_name])
+  for key in affected {
+    found =
+      find_clash_on_merging(@families, old_name, new_name, @items.item(key).tags.union(gained))
+    if found is some(clash) { fail conflict(key, clash) }
+  }
+
+  implying.rename(edit @implied, old_name, new_name)
+  @families.rename(old_name, new_name)
+  @items.rename(@implied, affected, old_name, new_name)
+  true
+}
+
+// Returns whether a tag is on any item or in any rule.
+fn Collection.is_in_use(self, tag: Text) -> Bool {
+  @items.any_has_tag(tag)
+    or @families.get(tag) is not none
+    or @implied.get(tag) is not none
+    or not @implied.names_with(tag).is_empty()
 }
 
 // Returns the changes that an edit asks for, whether or not they clash.
