@@ -1,5 +1,6 @@
-// Compares the package with a slow model that's written from SPEC.md and the rules for edits. It
-// stores only what it was told, tries each change on a copy, and calls nothing of the package's.
+// Compares the package with a slow model that's written from SPEC.md and the rules for edits and
+// renames. It stores only what it was told, tries each change on a copy, and calls nothing of the
+// package's.
 
 import random
 import tagged { Collection, Conflict, Edit, Query, Refusal, Report, Selection }
@@ -19,6 +20,7 @@ type Step =
   | remove_implication(Tag, Tag)
   | exclude(Family, List<Tag>)
   | remove_from_family(Family, Tag)
+  | rename_tag(Tag, Tag)
 
 type Filter = has(Tag) | both(Filter, Filter) | either(Filter, Filter) | lacks(Filter) | anything
 
@@ -66,9 +68,23 @@ fn Model.after(take self, step: Step) -> Model {
     :remove_implication(tag, implied) => @implications.swap_remove((tag, implied))
     :exclude(family, tags) => for tag in tags { @members.add((family, tag)) }
     :remove_from_family(family, tag) => @members.swap_remove((family, tag))
+    :rename_tag(from, to) => {
+      if from == to { return self }
+      name_of = Map.of(Tag.all, tag => (tag, if tag == from { to } else { tag }))
+      @implications.retain(pair => pair != (from, to) and pair != (to, from))
+      @implications = Set.of(@implications.map(pair => (name_of[pair.0], name_of[pair.1])))
+      @attached = Set.of(@attached.map(pair => (pair.0, name_of[pair.1])))
+      @members = Set.of(@members.map(pair => (pair.0, name_of[pair.1])))
+    }
   }
 
   self
+}
+
+fn Model.is_in_use(self, tag: Tag) -> Bool {
+  @attached.any(pair => pair.1 == tag)
+    or @implications.any(pair => pair.0 == tag or pair.1 == tag)
+    or @members.any(pair => pair.1 == tag)
 }
 
 fn Filter.accepts(self, tags: [Tag]) -> Bool {
@@ -93,7 +109,7 @@ fn Filter.query(self) -> Query {
 
 fn names(tags: [Tag]) -> List<Text> { tags.map(tag => "{tag.name}") }
 
-// Takes a step in the real collection. For a removal, returns whether there was anything to remove.
+// Takes a step in the real collection. For a removal or a rename, returns the call's answer.
 fn apply(edit real: Collection<Int>, step: Step) -> Bool? {
   match step {
     :tag(key, tags) => real.tag(key, names(tags))
@@ -104,6 +120,7 @@ fn apply(edit real: Collection<Int>, step: Step) -> Bool? {
     :remove(key) => return real.remove(key)
     :remove_implication(tag, implied) => return real.remove_implication(tag.name, implied.name)
     :remove_from_family(family, tag) => return real.remove_from_family(family.name, tag.name)
+    :rename_tag(from, to) => return real.rename_tag(from.name, to.name)
   }
 
   none
@@ -120,12 +137,20 @@ fn take_step(edit real: Collection<Int>, edit model: Model, step: Step) {
   proposed = model.after(step)
   answer = apply(edit real, step) catch refusal {
     expect_real_clash(proposed, refusal)
-    if step is :imply(_, _) { expect proposed.keys_with_clashes().min() == refusal.item }
+    if step is :imply(_, _) | :rename_tag(_, _) {
+      expect proposed.keys_with_clashes().min() == refusal.item
+    }
+
     return
   }
 
   expect proposed.keys_with_clashes() == []
-  if answer is some(was_removed) { expect was_removed == (proposed != model) }
+  if step is :rename_tag(from, _) {
+    expect answer == model.is_in_use(from)
+  } else if answer is some(was_removed) {
+    expect was_removed == (proposed != model)
+  }
+
   model = proposed
 }
 
@@ -193,6 +218,26 @@ test "it agrees with the model when it's saved and reloaded after each step" {
   }
 }
 
+// A history's own renames soon leave few tags to merge, so these are made on copies.
+test "every rename agrees with the model, all through a long run" {
+  var rng = random.new(each(30..40)), real = Collection<Int>.new(), model = Model {}
+  for _ in 0..100 {
+    take_step(edit real, edit model, random_step(edit rng))
+    for from in Tag.all {
+      for to in Tag.all {
+        var renamed = copy real, expected = copy model
+        take_step(edit renamed, edit expected, :rename_tag(from, to))
+        expect_same_state(renamed, expected)
+        expect_same_search(renamed, expected, :either(:has(from), :has(to)))
+        if not model.is_in_use(to) {
+          renamed.rename_tag(to.name, from.name)
+          expect_same_state(renamed, model)
+        }
+      }
+    }
+  }
+}
+
 fn random_tag(edit rng: random.Rng) -> Tag { Tag.all[rng.below(Tag.all.size)] }
 
 // Rules are withdrawn more often than they're added, or soon every tag would imply every other.
@@ -201,7 +246,7 @@ fn random_step(edit rng: random.Rng) -> Step {
   family = Family.all[rng.below(Family.all.size)]
   tag = random_tag(edit rng)
   other = random_tag(edit rng)
-  match rng.below(16) {
+  match rng.below(17) {
     0 | 1 => :tag(key, [tag])
     2 | 3 => :set_tags(key, [tag, other])
     4 | 5 => :untag(key, tag)
@@ -209,6 +254,7 @@ fn random_step(edit rng: random.Rng) -> Step {
     7 | 8 => :imply(tag, other)
     9 => :exclude(family, [tag, other])
     10 | 11 => :remove_from_family(family, tag)
+    12 => :rename_tag(tag, other)
     else => :remove_implication(tag, other)
   }
 }
