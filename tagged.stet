@@ -463,8 +463,9 @@ pub fn Collection.rename_tag(edit self, old_name: Text, new_name: Text) -> ignor
   if not @is_in_use(old_name) { return false }
   if old_name == new_name { return true }
 
-  // An item that has either name gains what the other one implies, and its families.
-  affected = @items.matching(:any_of([:tag(old_name), :tag(new_name)]))
+  affected = @affected_by_rename(old_name, new_name)
+
+  // An item that has either name gains what the other one implies.
   gained = closure(@implied, [old_name, new_name])
   for key in affected {
     found =
@@ -476,6 +477,16 @@ pub fn Collection.rename_tag(edit self, old_name: Text, new_name: Text) -> ignor
   @families.rename(old_name, new_name)
   @items.rename(@implied, affected, old_name, new_name)
   true
+}
+
+// Returns the keys of the items that a rename could change or be refused for, in ascending order.
+// Those that only have the new name matter if the old one brings implications or families to it.
+fn Collection.affected_by_rename(self, old_name: Text, new_name: Text) -> List<K> {
+  if @implied.get(old_name) is none and @families.get(old_name) is none {
+    return @items.keys_with(old_name)
+  }
+
+  @items.matching(:any_of([:tag(old_name), :tag(new_name)]))
 }
 
 // Returns whether a tag is on any item or in any rule.

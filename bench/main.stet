@@ -75,6 +75,19 @@ fn main() {
     timed("undo it", () => photos.undo(report).size)
   }
 
+  for key in 0..10 { photos.tag(key, ["rare"]) }
+  photos.imply("rare", "prized")
+  renames: List<(Text, Text, Text)> = [
+    ("a tag of ten photos", "rare", "scarce"),
+    ("a tag of ten photos to one of every photo", "prized", "animal"),
+    ("a tag of every photo", "animal", "creature"),
+    ("it back", "creature", "animal"),
+  ]
+
+  for (label, old_name, new_name) in renames {
+    timed("rename {label}", () => Int(photos.rename_tag(old_name, new_name)))
+  }
+
   timed("100 implications on albums", () => {
     for album in 0..100 { photos.imply("album {album}", "old") }
     photos.implications().size

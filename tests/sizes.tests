@@ -160,3 +160,39 @@ test "an edit's query can be deeper than the stack" {
   expect issues.edit_items(:matching(query), Edit { drop: ["bug"] }).size == 1
   expect issues.search(query).keys == []
 }
+
+test "renaming a rare tag doesn't look at other items, or at its family's other members" {
+  var issues = Collection<Int>.new()
+  issues.exclude("owner", List.filled_by(30_000, n => "owner {n}") + ["name 0"])
+  issues.imply("name 0", "common")
+  for key in 0..60_000 {
+    issues.tag(key, [if key < 10 { "name 0" } else { "common" }])
+  }
+
+  for n in 0..20_000 { expect issues.rename_tag("name {n}", "name {n + 1}") }
+  expect issues.search(:tag("name 20000")).count("common") == 10
+}
+
+test "mending a misspelling doesn't look at the items that had it right" {
+  var issues = Collection<Int>.new()
+  issues.imply("common", "seen")
+  for key in 0..60_000 { issues.tag(key, ["common"]) }
+  for key in 60_000..80_000 {
+    issues.tag(key, ["comon"])
+    expect issues.rename_tag("comon", "common")
+  }
+
+  expect issues.search(:tag("seen")).keys.size == 80_000
+}
+
+test "a tag with many items and many rules can be merged" {
+  var issues = Collection<Int>.new()
+  for key in 0..50_000 {
+    issues.imply("own {key}", if key % 2 == 0 { "even" } else { "odd" })
+    issues.tag(key, ["own {key}"])
+  }
+
+  issues.imply("even", "number")
+  issues.rename_tag("even", "odd")
+  expect issues.search(:tag("odd")).count("number") == 50_000
+}
