@@ -106,6 +106,18 @@ pub fn find_clash_on_merging(
   new_name: Text,
   tags: Set<Text>,
 ) -> Clash? {
+  spec has_both = old_name != new_name and tags.has(old_name) and tags.has(new_name)
+
+  claim if has_both and result is some(clash) {
+    clash.first < clash.second and every tag in [clash.first, clash.second] {
+      tags.has(tag) and is_member_after_rename(families, old_name, new_name, clash.family, tag)
+    }
+  }
+
+  claim if has_both and result is none {
+    is_consistent_after_rename(families, old_name, new_name, tag => tags.has(tag))
+  }
+
   if find_clash(families, tags.filter(tag => tag != old_name)) is some(clash) { return clash }
   clash = try find_clash(families, tags.filter(tag => tag != new_name))
   Clash(
@@ -207,6 +219,38 @@ pub spec fn is_consistent_with(families: Families, tags: Set<Text>, more: Set<Te
             and (tags.has(other) or more.has(other))
             and families.has(one, family)
             and families.has(other, family) {
+          one == other
+        }
+      }
+    }
+  }
+}
+
+pub spec fn is_member_after_rename(
+  families: Families,
+  old_name: Text,
+  new_name: Text,
+  family: Text,
+  tag: Text,
+) -> Bool {
+  tag != old_name
+    and (families.has(tag, family) or (tag == new_name and families.has(old_name, family)))
+}
+
+// Whether no two of the tags that are held would be in one family after a rename.
+pub spec fn is_consistent_after_rename(
+  families: Families,
+  old_name: Text,
+  new_name: Text,
+  is_held: fn(Text) -> Bool,
+) -> Bool {
+  every one: Text {
+    every other: Text {
+      every family: Text {
+        if is_held(one)
+            and is_held(other)
+            and is_member_after_rename(families, old_name, new_name, family, one)
+            and is_member_after_rename(families, old_name, new_name, family, other) {
           one == other
         }
       }

@@ -2,6 +2,7 @@
 
 part proofs/implications
 
+import ./names { has_renamed_tags }
 import ./relation { Relation }
 
 // Links each tag to those that it implies directly. The links may form cycles.
@@ -54,10 +55,27 @@ pub fn closure(implications: Implications, direct: [Text]) -> Set<Text> {
 // Puts the new name for the old one on both sides of each implication, and drops any between the
 // two. The names must differ.
 pub fn rename(edit implications: Implications, old_name: Text, new_name: Text) {
+  claim if old_name != new_name {
+    is_renamed(implications, old implications, old_name, new_name)
+  }
+
   implications.remove(old_name, new_name)
   implications.remove(new_name, old_name)
   implications.rename(old_name, new_name)
-  for tag in implications.names_with(old_name) {
+  spec halfway = implications
+  implying = implications.names_with(old_name)
+  for at, tag in implying {
+    invariant every from: Text {
+      every to: Text {
+        implications.has(from, to)
+          == if implying[..at].has(from) {
+            to == new_name or (to != old_name and halfway.has(from, to))
+          } else {
+            halfway.has(from, to)
+          }
+      }
+    }
+
     implications.remove(tag, old_name)
     implications.add(tag, new_name)
   }
@@ -71,6 +89,46 @@ pub spec fn is_closure(implications: Implications, direct: [Text], tags: Set<Tex
 // Whether `tag` is one of the direct tags, or some chain of implications leads to it from one.
 pub spec fn is_supported(implications: Implications, direct: [Text], tag: Text) -> Bool {
   any steps: Steps { is_within(implications, direct, tag, steps) }
+}
+
+// Whether `after` has just the implications of `before`, with the new name for the old one, and
+// without any between the two.
+pub spec fn is_renamed(
+  after: Implications,
+  before: Implications,
+  old_name: Text,
+  new_name: Text,
+) -> Bool {
+  every from: Text {
+    every to: Text {
+      after.has(from, to)
+        == if from == old_name or to == old_name {
+          false
+        } else if from == new_name and to == new_name {
+          before.has(old_name, old_name) or before.has(new_name, new_name)
+        } else {
+          before.has(from, to)
+            or (from == new_name and before.has(old_name, to))
+            or (to == new_name and before.has(from, old_name))
+        }
+    }
+  }
+}
+
+// Whether an item with these direct tags would have `tag` after a rename. It keeps all but the old
+// name, and if it had either name, it gains what both lead to.
+pub spec fn is_supported_after_rename(
+  implications: Implications,
+  direct: [Text],
+  old_name: Text,
+  new_name: Text,
+  tag: Text,
+) -> Bool {
+  has_either =
+    is_supported(implications, direct, old_name) or is_supported(implications, direct, new_name)
+  tag != old_name
+    and (is_supported(implications, direct, tag)
+      or (has_either and is_supported(implications, [old_name, new_name], tag)))
 }
 
 spec data Steps { count: Int }

@@ -3,7 +3,7 @@
 import ./edits { Change, Report, Selection }
 import ./implications { Implications, closure, is_closure }
 import ./index { Index, candidates, reindex }
-import ./names { renamed }
+import ./names { has_renamed_tags, renamed_tags }
 import ./query { Query }
 
 // `tags` has the direct tags and all that they imply. It's worked out afresh after each change,
@@ -29,7 +29,11 @@ pub fn Items.has_tag(self, key: K, tag: Str) -> Bool {
   @by_key.get(key) is some(item) and item.tags.has(tag)
 }
 
-pub fn Items.any_has_tag(self, tag: Str) -> Bool { @index.get(tag) is not none }
+pub fn Items.any_has_tag(self, tag: Str) -> Bool {
+  claim result == any key: K { @has_tag(key, tag) }
+
+  @index.has_links(tag)
+}
 
 // Returns an item whose key came from the index or a search. proved.stet shows that no call reaches
 // the panic. With `@by_key[key]` in its place, a user's release would reject the package.
@@ -103,9 +107,12 @@ pub inline fn Items.rename(
   old_name: Text,
   new_name: Text,
 ) {
-  for key in keys {
-    direct = @item(key).direct.map(tag => renamed(tag, old_name, new_name))
-    @put(key, Item(implications, Set.of(direct).into_list()))
+  claim @is_renamed(old self, implications, keys, old_name, new_name)
+
+  for at, key in keys {
+    invariant @is_renamed(old self, implications, keys[..at], old_name, new_name)
+
+    @put(key, Item(implications, renamed_tags(@item(key).direct, old_name, new_name)))
   }
 }
 
@@ -208,6 +215,29 @@ pub spec fn Items.is_refreshed(
       @by_key.get(key) is some(item)
         and before.by_key.get(key) is some(was)
         and item.direct == was.direct
+        and is_closure(implications, item.direct, item.tags)
+    } else {
+      identical(@by_key.get(key), before.by_key.get(key))
+    }
+  }
+}
+
+// Whether these keys' items have had a direct tag renamed and have just the tags that are now
+// supported, and nothing else has changed since `before`.
+pub spec fn Items.is_renamed(
+  self,
+  before: Items<K>,
+  implications: Implications,
+  keys: [K],
+  old_name: Text,
+  new_name: Text,
+) -> Bool {
+  every key: K {
+    if keys.has(key) {
+      @by_key.get(key) is some(item)
+        and before.by_key.get(key) is some(was)
+        and has_renamed_tags(item.direct, was.direct, old_name, new_name)
+        and item.direct.all_distinct(tag => tag)
         and is_closure(implications, item.direct, item.tags)
     } else {
       identical(@by_key.get(key), before.by_key.get(key))

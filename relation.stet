@@ -16,6 +16,12 @@ pub fn Relation.has(self, name: Str, value: read V) -> Bool {
   @links.get(name) is some(values) and values.has(value)
 }
 
+pub fn Relation.has_links(self, name: Str) -> Bool {
+  claim result == any value: V { @has(name, value) }
+
+  @links.get(name) is some(values) and not values.is_empty()
+}
+
 // Returns the values that a name is linked to, or none if it has no links.
 pub fn Relation.get(self, name: Str) -> read Set<V>? { try @links.get(name) }
 
@@ -38,14 +44,22 @@ pub fn Relation.remove(edit self, name: Str, value: read V) -> ignorable Bool {
 
 // Moves a name's links to another name, which keeps any of its own.
 pub fn Relation.rename(edit self, old_name: Str, new_name: Str) {
+  claim @is_after_renaming(old self, old_name, new_name)
+
   values = @links.swap_remove(old_name) else return
   @links.get_or_insert(new_name, Set()).add_all(values)
 }
 
 // Returns the names that are linked to a value. It looks at every name.
 pub fn Relation.names_with(self, value: read V) -> List<Text> {
+  claim every name: Text { result.has(name) == @has(name, value) }
+
   var names = List<Text>()
   for name, values in @links {
+    invariant every each: Text {
+      names.has(each) == (@has(each, value) and not _rest.has(each))
+    }
+
     if values.has(value) { names.push(name) }
   }
 
@@ -102,6 +116,21 @@ pub spec fn Relation.is_after_removing(
   every from: Text {
     every to: V {
       @has(from, to) == (before.has(from, to) and not (from == name and to == value))
+    }
+  }
+}
+
+pub spec fn Relation.is_after_renaming(
+  self,
+  before: Relation<V>,
+  old_name: Str,
+  new_name: Str,
+) -> Bool {
+  every from: Text {
+    every to: V {
+      @has(from, to)
+        == ((from != old_name and before.has(from, to))
+          or (from == new_name and before.has(old_name, to)))
     }
   }
 }

@@ -15,11 +15,13 @@ must terminate
 import ./edits { detached_among, find_change, is_detached, is_difference }
 import ./families {
   Clash, Families, excludes, find_clash, find_clash_on_joining, find_clash_on_merging,
-  is_consistent, is_consistent_with, has_one_at_most,
+  is_consistent, is_consistent_with, has_one_at_most, is_consistent_after_rename,
+  is_member_after_rename,
 }
 import ./found
 import ./implications as implying { Implications, closure, is_closure, is_supported }
 import ./items { Item, Items }
+import ./names { has_renamed_tags }
 import ./query
 
 pub type Query = query.Query
@@ -460,41 +462,93 @@ pub fn Collection.remove_from_family(edit self, family: Text, tag: Text) -> igno
 // have two tags of one family, and the Conflict names the one with the least key.
 pub fn Collection.rename_tag(edit self, old_name: Text, new_name: Text) -> ignorable Bool
     fails Conflict<K> {
+  spec before = old self
+
+  claim if succeeds { result == before.mentions(old_name) }
+  claim if old_name == new_name or not before.mentions(old_name) {
+    succeeds and identical(self, before)
+  }
+
+  claim if succeeds and old_name != new_name and before.mentions(old_name) {
+    @is_after_rename(before, old_name, new_name)
+  }
+
+  claim if fails { identical(self, before) }
+  claim if fails Conflict(refusal) { before.is_clash_on_rename(refusal, old_name, new_name) }
+  claim if fails Conflict(refusal) {
+    every key: K {
+      if key < refusal.item { before.has_room_for_rename(key, old_name, new_name) }
+    }
+  }
+
   if not @is_in_use(old_name) { return false }
   if old_name == new_name { return true }
 
   affected = @affected_by_rename(old_name, new_name)
-
-  // An item that has either name gains what the other one implies.
-  gained = closure(@implied, [old_name, new_name])
-  for key in affected {
-    found =
-      find_clash_on_merging(@families, old_name, new_name, @items.item(key).tags.union(gained))
-    if found is some(clash) { fail conflict(key, clash) }
-  }
-
+  proof unaffected_items_keep_their_tags(before, affected, old_name, new_name)
+  @refuse_rename_clashes(affected, old_name, new_name)
   implying.rename(edit @implied, old_name, new_name)
   @families.rename(old_name, new_name)
   @items.rename(@implied, affected, old_name, new_name)
+  proof renamed_items_are_as_foreseen(before, @items, @implied, affected, old_name, new_name)
   true
+}
+
+// Returns whether a tag is on any item or in any rule.
+fn Collection.is_in_use(self, tag: Text) -> Bool {
+  claim result == @mentions(tag)
+
+  @items.any_has_tag(tag)
+    or @families.has_links(tag)
+    or @implied.has_links(tag)
+    or not @implied.names_with(tag).is_empty()
 }
 
 // Returns the keys of the items that a rename could change or be refused for, in ascending order.
 // Those that only have the new name matter if the old one brings implications or families to it.
 fn Collection.affected_by_rename(self, old_name: Text, new_name: Text) -> List<K> {
-  if @implied.get(old_name) is none and @families.get(old_name) is none {
+  claim every key: K { result.has(key) == @is_affected(key, old_name, new_name) }
+  claim every i in 0..result.size {
+    every j in 0..i { result[j] <= result[i] }
+  }
+
+  if not @implied.has_links(old_name) and not @families.has_links(old_name) {
     return @items.keys_with(old_name)
   }
 
   @items.matching(:any_of([:tag(old_name), :tag(new_name)]))
 }
 
-// Returns whether a tag is on any item or in any rule.
-fn Collection.is_in_use(self, tag: Text) -> Bool {
-  @items.any_has_tag(tag)
-    or @families.get(tag) is not none
-    or @implied.get(tag) is not none
-    or not @implied.names_with(tag).is_empty()
+// Fails for the first of these items that a rename would leave with two tags of one family.
+inline fn Collection.refuse_rename_clashes(self, keys: [K], old_name: Text, new_name: Text)
+    fails Conflict<K> {
+  spec is_ready = old_name != new_name
+    and every key in keys { @has_tag(key, old_name) or @has_tag(key, new_name) }
+
+  claim if is_ready and succeeds {
+    every key in keys { @has_room_for_rename(key, old_name, new_name) }
+  }
+
+  claim if fails Conflict(refusal) {
+    if is_ready {
+      @is_clash_on_rename(refusal, old_name, new_name) and any at in 0..keys.size {
+        keys[at] == refusal.item
+          and every done in keys[..at] { @has_room_for_rename(done, old_name, new_name) }
+      }
+    }
+  }
+
+  // An item that has either name gains what the other one implies.
+  gained = closure(@implied, [old_name, new_name])
+  for at, key in keys {
+    invariant if is_ready {
+      every done in keys[..at] { @has_room_for_rename(done, old_name, new_name) }
+    }
+
+    tags = @items.item(key).tags.union(gained)
+    found = find_clash_on_merging(@families, old_name, new_name, tags)
+    if found is some(clash) { fail conflict(key, clash) }
+  }
 }
 
 // Returns the changes that an edit asks for, whether or not they clash.
@@ -732,6 +786,77 @@ pub spec fn Collection.is_refusal(self, refusal: Refusal<K>, direct: fn(K) -> [T
     and every key, _ in @items.by_key {
       @is_clash_free(direct(key)) or any each in refusal.conflicts { each.item == key }
     }
+}
+
+// Whether a tag is on any item or in any rule.
+pub spec fn Collection.mentions(self, tag: Text) -> Bool {
+  (any key: K { @has_tag(key, tag) }) or any other: Text {
+    @implied.has(tag, other) or @implied.has(other, tag) or @families.has(tag, other)
+  }
+}
+
+// Whether an item would have a tag after a rename. It keeps all but the old name, and if it had
+// either name, it gains what both lead to.
+pub spec fn Collection.has_tag_after_rename(
+  self,
+  key: K,
+  old_name: Text,
+  new_name: Text,
+  tag: Text,
+) -> Bool {
+  has_either = @has_tag(key, old_name) or @has_tag(key, new_name)
+  tag != old_name
+    and (@has_tag(key, tag) or (has_either and is_supported(@implied, [old_name, new_name], tag)))
+}
+
+// Whether there are the same items as before, and they and the rules have the new name for the old.
+pub spec fn Collection.is_after_rename(
+  self,
+  before: Collection<K>,
+  old_name: Text,
+  new_name: Text,
+) -> Bool {
+  implying.is_renamed(@implied, before.implied, old_name, new_name)
+    and @families.is_after_renaming(before.families, old_name, new_name)
+    and (every key: K { @has(key) == before.has(key) })
+    and (every key: K {
+      has_renamed_tags(@direct_list(key), before.direct_list(key), old_name, new_name)
+    })
+    and every key: K {
+      every tag: Text {
+        @has_tag(key, tag) == before.has_tag_after_rename(key, old_name, new_name, tag)
+      }
+    }
+}
+
+// Whether a rename would leave an item with no two tags of one family.
+pub spec fn Collection.has_room_for_rename(self, key: K, old_name: Text, new_name: Text) -> Bool {
+  is_consistent_after_rename(
+    @families,
+    old_name,
+    new_name,
+    tag => @has_tag_after_rename(key, old_name, new_name, tag),
+  )
+}
+
+// Whether a refusal names two tags of one family that its item would have after a rename.
+pub spec fn Collection.is_clash_on_rename(
+  self,
+  refusal: Conflict<K>,
+  old_name: Text,
+  new_name: Text,
+) -> Bool {
+  refusal.first < refusal.second and every tag in [refusal.first, refusal.second] {
+    is_member_after_rename(@families, old_name, new_name, refusal.family, tag)
+      and @has_tag_after_rename(refusal.item, old_name, new_name, tag)
+  }
+}
+
+spec fn Collection.is_affected(self, key: K, old_name: Text, new_name: Text) -> Bool {
+  @has_tag(key, old_name)
+    or (@has_tag(key, new_name) and any other: Text {
+      @implied.has(old_name, other) or @families.has(old_name, other)
+    })
 }
 
 spec fn is_ascending<K: Key + Ordered + Copy + Owned>(report: Report<K>) -> Bool {

@@ -305,3 +305,174 @@ proof fn chain_has_a_source(implications: Implications, direct: [Text], steps: S
     chain_has_a_source(implications, direct, Steps { count: steps.count - 1 })
   }
 }
+
+// Renamed direct tags support, by the renamed implications, just what was foreseen.
+pub proof fn rename_supports_as_foreseen(
+  before: Implications,
+  after: Implications,
+  old_name: Text,
+  new_name: Text,
+  direct: [Text],
+  new_direct: [Text],
+) {
+  require old_name != new_name, is_renamed(after, before, old_name, new_name)
+  require has_renamed_tags(new_direct, direct, old_name, new_name)
+  claim every tag: Text {
+    is_supported(after, new_direct, tag)
+      == is_supported_after_rename(before, direct, old_name, new_name, tag)
+  }
+
+  prove every steps: Steps {
+    every tag: Text {
+      if is_within(after, new_direct, tag, steps) {
+        is_supported_after_rename(before, direct, old_name, new_name, tag)
+      }
+    }
+  } by {
+    renamed_chain_is_foreseen(before, after, old_name, new_name, direct, new_direct, steps)
+  }
+
+  support_is_closed(after, new_direct)
+  support_survives_rename(before, after, old_name, new_name, direct, new_direct)
+  if is_supported(after, new_direct, new_name) {
+    support_survives_rename(before, after, old_name, new_name, [old_name, new_name], new_direct)
+  }
+}
+
+proof fn renamed_chain_is_foreseen(
+  before: Implications,
+  after: Implications,
+  old_name: Text,
+  new_name: Text,
+  direct: [Text],
+  new_direct: [Text],
+  steps: Steps,
+) {
+  require old_name != new_name, is_renamed(after, before, old_name, new_name)
+  require has_renamed_tags(new_direct, direct, old_name, new_name)
+  claim every tag: Text {
+    if is_within(after, new_direct, tag, steps) {
+      is_supported_after_rename(before, direct, old_name, new_name, tag)
+    }
+  }
+
+  decreases max(steps.count, 0)
+
+  support_is_closed(before, direct)
+  support_is_closed(before, [old_name, new_name])
+  if steps.count > 0 {
+    renamed_chain_is_foreseen(before, after, old_name, new_name, direct, new_direct, Steps {
+      count: steps.count - 1,
+    })
+  }
+}
+
+// If some tags are supported after a rename, then so is all that they led to before it.
+proof fn support_survives_rename(
+  before: Implications,
+  after: Implications,
+  old_name: Text,
+  new_name: Text,
+  sources: [Text],
+  new_direct: [Text],
+) {
+  require old_name != new_name, is_renamed(after, before, old_name, new_name)
+  require every tag in sources {
+    is_supported(after, new_direct, if tag == old_name { new_name } else { tag })
+  }
+
+  claim every tag: Text {
+    if is_supported(before, sources, tag) {
+      is_supported(after, new_direct, if tag == old_name { new_name } else { tag })
+    }
+  }
+
+  prove every steps: Steps {
+    every tag: Text {
+      if is_within(before, sources, tag, steps) {
+        is_supported(after, new_direct, if tag == old_name { new_name } else { tag })
+      }
+    }
+  } by {
+    chain_survives_rename(before, after, old_name, new_name, sources, new_direct, steps)
+  }
+}
+
+proof fn chain_survives_rename(
+  before: Implications,
+  after: Implications,
+  old_name: Text,
+  new_name: Text,
+  sources: [Text],
+  new_direct: [Text],
+  steps: Steps,
+) {
+  require old_name != new_name, is_renamed(after, before, old_name, new_name)
+  require every tag in sources {
+    is_supported(after, new_direct, if tag == old_name { new_name } else { tag })
+  }
+
+  claim every tag: Text {
+    if is_within(before, sources, tag, steps) {
+      is_supported(after, new_direct, if tag == old_name { new_name } else { tag })
+    }
+  }
+
+  decreases max(steps.count, 0)
+
+  support_is_closed(after, new_direct)
+  if steps.count > 0 {
+    chain_survives_rename(before, after, old_name, new_name, sources, new_direct, Steps {
+      count: steps.count - 1,
+    })
+  }
+}
+
+// A tag that implies nothing brings only itself to an item that has the other tags.
+pub proof fn leaf_adds_only_itself(
+  implications: Implications,
+  direct: [Text],
+  added: [Text],
+  leaf: Text,
+) {
+  require every tag in added { tag == leaf or is_supported(implications, direct, tag) }
+  require every to: Text { not implications.has(leaf, to) }
+  claim every tag: Text {
+    if is_supported(implications, added, tag) {
+      tag == leaf or is_supported(implications, direct, tag)
+    }
+  }
+
+  prove every steps: Steps {
+    every tag: Text {
+      if is_within(implications, added, tag, steps) {
+        tag == leaf or is_supported(implications, direct, tag)
+      }
+    }
+  } by {
+    chain_ends_at_leaf(implications, direct, added, leaf, steps)
+  }
+}
+
+proof fn chain_ends_at_leaf(
+  implications: Implications,
+  direct: [Text],
+  added: [Text],
+  leaf: Text,
+  steps: Steps,
+) {
+  require every tag in added { tag == leaf or is_supported(implications, direct, tag) }
+  require every to: Text { not implications.has(leaf, to) }
+  claim every tag: Text {
+    if is_within(implications, added, tag, steps) {
+      tag == leaf or is_supported(implications, direct, tag)
+    }
+  }
+
+  decreases max(steps.count, 0)
+
+  support_is_closed(implications, direct)
+  if steps.count > 0 {
+    chain_ends_at_leaf(implications, direct, added, leaf, Steps { count: steps.count - 1 })
+  }
+}

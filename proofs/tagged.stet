@@ -221,3 +221,67 @@ pub proof fn own_tags_are_clash_free<K: Key + Ordered + Copy + Owned>(
     collection.direct_list(key),
   )
 }
+
+// An item that a rename passes over would keep its tags, and have no clash.
+proof fn unaffected_items_keep_their_tags<K: Key + Ordered + Copy + Owned>(
+  collection: Collection<K>,
+  affected: [K],
+  old_name: Text,
+  new_name: Text,
+) {
+  require every key: K {
+    affected.has(key) == collection.is_affected(key, old_name, new_name)
+  }
+
+  claim every key: K {
+    if not affected.has(key) {
+      collection.has_room_for_rename(key, old_name, new_name) and every tag: Text {
+        collection.has_tag_after_rename(key, old_name, new_name, tag)
+          == collection.has_tag(key, tag)
+      }
+    }
+  } by {
+    if not affected.has(key) and collection.has_tag(key, new_name) {
+      implying.leaf_adds_only_itself(
+        collection.implied,
+        collection.items.by_key[key].direct,
+        [old_name, new_name],
+        old_name,
+      )
+    }
+  }
+}
+
+// After a rename, each item has the tags that were foreseen, and they're just those now supported.
+proof fn renamed_items_are_as_foreseen<K: Key + Ordered + Copy + Owned>(
+  before: Collection<K>,
+  items: Items<K>,
+  implied: Implications,
+  affected: [K],
+  old_name: Text,
+  new_name: Text,
+) {
+  require old_name != new_name, implying.is_renamed(implied, before.implied, old_name, new_name)
+  require items.is_renamed(before.items, implied, affected, old_name, new_name)
+  require every key: K {
+    affected.has(key) == before.is_affected(key, old_name, new_name)
+  }
+
+  claim every key, item in items.by_key {
+    has_renamed_tags(item.direct, before.direct_list(key), old_name, new_name)
+      and is_closure(implied, item.direct, item.tags)
+      and every tag: Text {
+        item.tags.has(tag) == before.has_tag_after_rename(key, old_name, new_name, tag)
+      }
+  } by {
+    unaffected_items_keep_their_tags(before, affected, old_name, new_name)
+    implying.rename_supports_as_foreseen(
+      before.implied,
+      implied,
+      old_name,
+      new_name,
+      before.items.by_key[key].direct,
+      item.direct,
+    )
+  }
+}
