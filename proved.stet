@@ -1,11 +1,12 @@
 // Laws that span several calls. The package's users can't import this file.
 
-part proofs/editing, proofs/replay
+part proofs/editing, proofs/renaming, proofs/replay
 
 import ./tagged {
   Collection, Edit, Query, Refusal, Report, Selection, detached_tag_would_clash,
   move_leaves_no_clash, own_tags_are_clash_free, implied_is_in_whole, part_has_fewer_tags,
-  part_supports_less, size_is_number_of_keys,
+  part_supports_less, size_is_number_of_keys, new_name_is_kept, renaming_back_restores,
+  unused_name_needs_no_change, swapped_query_matches_same, unused_name_adds_nothing,
 }
 
 // Each count is the size of the narrowed query.

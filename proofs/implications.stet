@@ -107,7 +107,7 @@ proof fn chain_carries_over(
   }
 }
 
-proof fn support_is_closed(implications: Implications, direct: [Text]) {
+pub proof fn support_is_closed(implications: Implications, direct: [Text]) {
   claim every tag in direct { is_supported(implications, direct, tag) }
   claim every from: Text {
     every to: Text {
@@ -333,6 +333,12 @@ pub proof fn rename_supports_as_foreseen(
   }
 
   support_is_closed(after, new_direct)
+
+  // Without this, the search for a proof of the next line's conditions is slow.
+  prove every tag in direct {
+    new_direct.has(if tag == old_name { new_name } else { tag })
+  }
+
   support_survives_rename(before, after, old_name, new_name, direct, new_direct)
   if is_supported(after, new_direct, new_name) {
     support_survives_rename(before, after, old_name, new_name, [old_name, new_name], new_direct)

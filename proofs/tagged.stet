@@ -285,3 +285,130 @@ proof fn renamed_items_are_as_foreseen<K: Key + Ordered + Copy + Owned>(
     )
   }
 }
+
+// Whether there are the same items as before, with each of two tags in the other's place.
+pub spec fn Collection.has_swapped_tags(
+  self,
+  before: Collection<K>,
+  one: Text,
+  other: Text,
+) -> Bool {
+  every key: K {
+    @has(key) == before.has(key)
+      and @has_tag(key, one) == before.has_tag(key, other)
+      and @has_tag(key, other) == before.has_tag(key, one)
+      and every tag: Text {
+        tag == one or tag == other or @has_tag(key, tag) == before.has_tag(key, tag)
+      }
+  }
+}
+
+// An unused name brings an item no tag but itself, and no clash.
+pub proof fn unused_name_adds_nothing<K: Key + Ordered + Copy + Owned>(
+  collection: Collection<K>,
+  old_name: Text,
+  new_name: Text,
+) {
+  require not collection.mentions(new_name)
+  claim every key: K {
+    collection.has_room_for_rename(key, old_name, new_name) and every tag: Text {
+      collection.has_tag_after_rename(key, old_name, new_name, tag)
+        == (tag != old_name
+          and collection.has_tag(key, if tag == new_name { old_name } else { tag }))
+    }
+  } by {
+    if collection.has_tag(key, old_name) {
+      implying.leaf_adds_only_itself(
+        collection.implied,
+        collection.items.by_key[key].direct,
+        [old_name, new_name],
+        new_name,
+      )
+    }
+  }
+}
+
+// Swapping two tags in both a query and a collection doesn't change which items match.
+pub proof fn swapped_query_matches_same<K: Key + Ordered + Copy + Owned>(
+  before: Collection<K>,
+  after: Collection<K>,
+  one: Text,
+  other: Text,
+  wanted: Query,
+  swapped: Query,
+) {
+  require after.has_swapped_tags(before, one, other), swapped.has_swapped_tags(wanted, one, other)
+  claim every key: K { after.is_match(key, swapped) == before.is_match(key, wanted) } by {
+    if before.has(key) {
+      query.swap_keeps_answer(
+        swapped,
+        wanted,
+        one,
+        other,
+        after.items.by_key[key].tags,
+        before.items.by_key[key].tags,
+      )
+    }
+  }
+}
+
+// An item that has the old name would have the new one.
+pub proof fn new_name_is_kept<K: Key + Ordered + Copy + Owned>(
+  collection: Collection<K>,
+  old_name: Text,
+  new_name: Text,
+) {
+  claim every key: K {
+    if old_name != new_name and collection.has_tag(key, old_name) {
+      collection.has_tag_after_rename(key, old_name, new_name, new_name)
+    }
+  }
+
+  implying.support_is_closed(collection.implied, [old_name, new_name])
+}
+
+// A collection that doesn't mention the old name is already as a rename would leave it.
+pub proof fn unused_name_needs_no_change<K: Key + Ordered + Copy + Owned>(
+  collection: Collection<K>,
+  old_name: Text,
+  new_name: Text,
+) {
+  claim if old_name != new_name and not collection.mentions(old_name) {
+    collection.is_after_rename(collection, old_name, new_name)
+  }
+
+  if not collection.mentions(old_name) {
+    unaffected_items_keep_their_tags(collection, [], old_name, new_name)
+    direct_tags_are_held(collection)
+  }
+}
+
+// Renaming to an unused name and back gives the same items, direct tags and rules.
+pub proof fn renaming_back_restores<K: Key + Ordered + Copy + Owned>(
+  before: Collection<K>,
+  halfway: Collection<K>,
+  after: Collection<K>,
+  old_name: Text,
+  new_name: Text,
+) {
+  require not before.mentions(new_name)
+  require if old_name == new_name {
+    identical(after, before)
+  } else {
+    halfway.is_after_rename(before, old_name, new_name)
+      and after.is_after_rename(halfway, new_name, old_name)
+  }
+
+  claim after.is_part_of(before) and before.is_part_of(after)
+
+  direct_tags_are_held(before)
+  prove every key: K { not before.has_direct_tag(key, new_name) }
+}
+
+proof fn direct_tags_are_held<K: Key + Ordered + Copy + Owned>(collection: Collection<K>) {
+  claim every key, item in collection.items.by_key {
+    every tag in item.direct { collection.has_tag(key, tag) }
+  } by {
+    implying.support_is_closed(collection.implied, item.direct)
+  }
+}
