@@ -19,7 +19,11 @@ pub fn Relation.has(self, name: Str, value: read V) -> Bool {
 pub fn Relation.has_links(self, name: Str) -> Bool {
   claim result == any value: V { @has(name, value) }
 
-  @links.get(name) is some(values) and not values.is_empty()
+  values = @links.get(name) else return false
+
+  // An importer's proof needs to be shown a value.
+  prove values.is_empty() or @has(name, values.key_at(0))
+  not values.is_empty()
 }
 
 // Returns the values that a name is linked to, or none if it has no links.

@@ -546,6 +546,14 @@ inline fn Collection.refuse_rename_clashes(self, keys: [K], old_name: Text, new_
     }
 
     tags = @items.item(key).tags.union(gained)
+
+    // Without this, the search for a proof is slow.
+    prove if is_ready {
+      tags.has(old_name) and tags.has(new_name) and every tag: Text {
+        @has_tag_after_rename(key, old_name, new_name, tag) == (tag != old_name and tags.has(tag))
+      }
+    }
+
     found = find_clash_on_merging(@families, old_name, new_name, tags)
     if found is some(clash) { fail conflict(key, clash) }
   }

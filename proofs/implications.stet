@@ -306,6 +306,11 @@ proof fn chain_has_a_source(implications: Implications, direct: [Text], steps: S
   }
 }
 
+// No real text is too long, but an importer's proof needs that spelled out.
+pub spec fn are_two_names(one: Text, other: Text) -> Bool {
+  one != other and one.size <= Size.max_items() and other.size <= Size.max_items()
+}
+
 // Renamed direct tags support, by the renamed implications, just what was foreseen.
 pub proof fn rename_supports_as_foreseen(
   before: Implications,
@@ -315,8 +320,14 @@ pub proof fn rename_supports_as_foreseen(
   direct: [Text],
   new_direct: [Text],
 ) {
-  require old_name != new_name, is_renamed(after, before, old_name, new_name)
+  require are_two_names(old_name, new_name), is_renamed(after, before, old_name, new_name)
   require has_renamed_tags(new_direct, direct, old_name, new_name)
+
+  // This follows from the line above for any real text. An importer's proof needs it spelled out.
+  require every tag in direct {
+    new_direct.has(if tag == old_name { new_name } else { tag })
+  }
+
   claim every tag: Text {
     is_supported(after, new_direct, tag)
       == is_supported_after_rename(before, direct, old_name, new_name, tag)
@@ -333,12 +344,6 @@ pub proof fn rename_supports_as_foreseen(
   }
 
   support_is_closed(after, new_direct)
-
-  // Without this, the search for a proof of the next line's conditions is slow.
-  prove every tag in direct {
-    new_direct.has(if tag == old_name { new_name } else { tag })
-  }
-
   support_survives_rename(before, after, old_name, new_name, direct, new_direct)
   if is_supported(after, new_direct, new_name) {
     support_survives_rename(before, after, old_name, new_name, [old_name, new_name], new_direct)
@@ -354,7 +359,7 @@ proof fn renamed_chain_is_foreseen(
   new_direct: [Text],
   steps: Steps,
 ) {
-  require old_name != new_name, is_renamed(after, before, old_name, new_name)
+  require are_two_names(old_name, new_name), is_renamed(after, before, old_name, new_name)
   require has_renamed_tags(new_direct, direct, old_name, new_name)
   claim every tag: Text {
     if is_within(after, new_direct, tag, steps) {
@@ -382,7 +387,7 @@ proof fn support_survives_rename(
   sources: [Text],
   new_direct: [Text],
 ) {
-  require old_name != new_name, is_renamed(after, before, old_name, new_name)
+  require are_two_names(old_name, new_name), is_renamed(after, before, old_name, new_name)
   require every tag in sources {
     is_supported(after, new_direct, if tag == old_name { new_name } else { tag })
   }
@@ -413,7 +418,7 @@ proof fn chain_survives_rename(
   new_direct: [Text],
   steps: Steps,
 ) {
-  require old_name != new_name, is_renamed(after, before, old_name, new_name)
+  require are_two_names(old_name, new_name), is_renamed(after, before, old_name, new_name)
   require every tag in sources {
     is_supported(after, new_direct, if tag == old_name { new_name } else { tag })
   }

@@ -261,7 +261,8 @@ proof fn renamed_items_are_as_foreseen<K: Key + Ordered + Copy + Owned>(
   old_name: Text,
   new_name: Text,
 ) {
-  require old_name != new_name, implying.is_renamed(implied, before.implied, old_name, new_name)
+  require implying.are_two_names(old_name, new_name)
+  require implying.is_renamed(implied, before.implied, old_name, new_name)
   require items.is_renamed(before.items, implied, affected, old_name, new_name)
   require every key: K {
     affected.has(key) == before.is_affected(key, old_name, new_name)
@@ -274,15 +275,25 @@ proof fn renamed_items_are_as_foreseen<K: Key + Ordered + Copy + Owned>(
         item.tags.has(tag) == before.has_tag_after_rename(key, old_name, new_name, tag)
       }
   } by {
-    unaffected_items_keep_their_tags(before, affected, old_name, new_name)
+    was = before.items.by_key[key]
+
+    // An item that was passed over never had the old name. Without this, the search is slow.
+    prove has_renamed_tags(item.direct, was.direct, old_name, new_name) by {
+      implying.support_is_closed(before.implied, was.direct)
+      prove affected.has(key) or not was.direct.has(old_name)
+    }
+
     implying.rename_supports_as_foreseen(
-      before.implied,
-      implied,
-      old_name,
-      new_name,
-      before.items.by_key[key].direct,
-      item.direct,
+      before.implied, implied, old_name, new_name, was.direct, item.direct,
     )
+
+    // The search is slow without this too.
+    prove every tag: Text {
+      is_supported(implied, item.direct, tag)
+        == before.has_tag_after_rename(key, old_name, new_name, tag)
+    }
+
+    unaffected_items_keep_their_tags(before, affected, old_name, new_name)
   }
 }
 

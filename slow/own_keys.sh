@@ -37,6 +37,12 @@ fn rethink<K: Key + Ordered + Copy + Owned>(edit issues: Collection<K>, key: K) 
   issues.undo(issues.edit_items(:keys([key]), Edit { move_to: ["idea"] }))
 }
 
+fn relabel<K: Key + Ordered + Copy + Owned>(edit issues: Collection<K>, key: K) {
+  claim if succeeds { not issues.has_tag(key, "work") }
+
+  issues.rename_tag("work", "task")
+}
+
 fn make_changes<K: Key + Ordered + Copy + Owned>(key: K) {
   var issues = Collection<K>.new()
   issues.imply("bug", "work")
@@ -44,7 +50,8 @@ fn make_changes<K: Key + Ordered + Copy + Owned>(key: K) {
   file_bug(edit issues, key)
   Console.print("{bugs(issues).size}")
   rethink(edit issues, key)
-  issues.remove_implication("bug", "work")
+  relabel(edit issues, key)
+  issues.remove_implication("bug", "task")
   issues.remove_from_family("kind", "idea")
   issues.untag(key, "bug")
   issues.remove(key)

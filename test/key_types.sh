@@ -34,7 +34,9 @@ fn make_every_call<K: Key + Ordered + Copy + Owned>(key: K) {
   report = issues.edit_items(:matching(:tag("work")), request) catch _ { panic("refused") }
   undone = issues.undo(report) catch _ { panic("refused") }
   Console.print("{report == foreseen} {report.keys() == [key]} {undone.values().map(each => each.lost)}")
-  issues.remove_implication("bug", "work")
+  was_in_use = issues.rename_tag("work", "task") catch _ { panic("refused") }
+  Console.print("{was_in_use} {issues.tags(key) else []}")
+  issues.remove_implication("bug", "task")
   issues.remove_from_family("kind", "idea")
   issues.untag(key, "bug")
   issues.remove(key)
@@ -68,6 +70,7 @@ true false
 ["bug", "work"] ["bug"]
 [("bug", "work")] [("kind", "bug"), ("kind", "idea")]
 true true [["idea"]]
+true ["bug", "task"]
 END
 
 out/main > printed.txt

@@ -26,7 +26,8 @@ fn count_bugs(edit issues: Collection<Text>, key: Text, query: Query) -> Int {
   found = issues.search(query)
   _ = issues.preview(:keys([key]), Edit { drop: ["work"] })
   issues.undo(issues.edit_items(:matching(query), Edit { move_to: ["idea"] }))
-  issues.remove_implication("bug", "work")
+  issues.rename_tag("work", "task")
+  issues.remove_implication("bug", "task")
   issues.remove_from_family("kind", "idea")
   issues.untag(key, "bug")
   issues.remove(key)
