@@ -39,8 +39,9 @@ A key can be of any ordered type that a Map accepts, such as Int or Text. A tag 
 | `remove_implication(tag, implied)` | Withdraws one. |
 | `exclude(family, tags)` | Adds tags to a named family, of which an item may have at most one. |
 | `remove_from_family(family, tag)` | Takes a tag out of one. |
+| `rename_tag(old_name, new_name)` | Gives a tag another name on every item and in every rule, and returns whether the old name was in use. |
 
-`tag`, `set_tags`, `imply` and `exclude` can fail with `Conflict { item, family, first, second }`. The other four return whether there was anything to remove.
+`tag`, `set_tags`, `imply`, `exclude` and `rename_tag` can fail with `Conflict { item, family, first, second }`. The other four return whether there was anything to remove.
 
 | To read it | What it returns |
 |-|-|
@@ -97,15 +98,49 @@ All detaching comes first, so an attached tag may bring back a dropped one. An a
 
 Each call returns a `Report`, which is a Map from keys to `Change { lost, gained }`. It has just the items whose direct tags changed, and its keys and tags are in ascending order. If any item would end with two exclusive tags, nothing changes, and the call fails with `Refusal { conflicts }`. That has one Conflict for each such item, in ascending order of keys.
 
+## Renaming a tag
+This mends a misspelling, and then merges two names for one idea.
+
+```stet
+import me/tagged { Collection }
+
+fn main() {
+  var photos = Collection<Int>.new()
+  photos.imply("terrier", "dgo")
+  photos.exclude("setting", ["indoors", "outdoors"])
+  photos.tag(1, ["terrier", "outside"])
+  photos.tag(2, ["dgo", "outdoors"])
+  photos.tag(3, ["cat", "indoors"])
+
+  photos.rename_tag("dgo", "dog")
+  Console.print("{photos.implications()}")  // [("terrier", "dog")]
+  photos.rename_tag("outside", "outdoors")
+  Console.print("{photos.search(:tag("dog")).count("outdoors")}")  // 2
+
+  _ = photos.rename_tag("cat", "outdoors") catch conflict {
+    // item 3 can't be both indoors and outdoors, which exclude each other in setting
+    Console.print("{conflict}")
+  }
+}
+```
+
+The new name takes the old one's place in direct tags, on both sides of implications and among the members of families. Keys and the names of families stay as they are. If the old name is on no item and in no rule, or the names are the same, nothing changes.
+
+If the new name is in use too, the two become one tag, with the items and the rules of both. Whatever would be listed twice is kept once, and an implication from one of the two names to the other goes. Renaming back doesn't part them again. If any item would end with two exclusive tags, nothing changes, and the call fails with a Conflict. That names the least such key, and the tags as they would have been called.
+
+The old name is then free, like any tag that was never used. Reports of earlier edits aren't rewritten, so undoing one may attach the old name again.
+
 ## What's proved
 The proofs are checked for Int and Text keys. To rely on one for another type of key, put a claim on your own function that makes the call, as slow/own_keys.sh does.
 - An item has a tag exactly when it's direct, or a chain of implications leads to it from a direct tag.
 - No item ever has two tags of one family, so a search for one of them never offers another.
-- A refused change leaves everything as it was. Each Conflict names an item, and two tags of one family that the change would have left it with, so nothing harmless is refused. A refused implication names the least key of the items in its way.
+- A refused change leaves everything as it was. Each Conflict names an item, and two tags of one family that the change would have left it with, so nothing harmless is refused. A refused implication or rename names the least key of the items in its way.
 - An accepted change does what the tables say to the direct tags or the rules, and changes no other direct tag or rule.
 - An edit or an undo changes all of its items or none, and no other item and no rule. Its report says exactly what changed, in order, and its refusal lists every item that would have a clash, once and in order.
 - With nothing to drop, a move detaches only tags that couldn't have stayed beside its own. With nothing to attach, it's refused only if its own tags, with what they imply, clash.
 - A preview gives the very report or refusal that the edit would. Undoing an edit straight away is never refused, and gives back the same items, tags and rules.
+- A rename changes the direct tags and the rules just as described above, and says rightly whether the old name was in use. Once a tag has another name, the old one is on no item and in no rule. Every item that had it has the new one, no item has lost any other tag, and one that had neither name has gained none.
+- Renaming to an unused name is never refused. Any query, with the two names swapped, then finds the same items with the same counts. Renaming back is never refused either, and gives back the same items, tags and rules.
 - A search gives every matching item once, in order, and no others. `:all_of([])` finds all `size()` of them.
 - Each count is the number of the result's items that have the tag, and equals the size of the narrowed query.
 - `ranked_counts` has each count once, with the largest first, and ties in ascending order of their tags.
@@ -119,11 +154,11 @@ The proofs are checked for Int and Text keys. To rely on one for another type of
 
 ## What's only tested
 - The messages of a Conflict and a Refusal, and that the order of an edit's lists doesn't affect which of an item's clashes is named.
-- That narrow searches, edits by key and new rules don't look at every item, and that a rule is cheap if it's a repeat or no item has its tags. The times below were measured by hand.
+- That narrow searches, edits by key, new rules and renames of rare tags don't look at every item, and that a rule is cheap if it's a repeat or no item has its tags. The times below were measured by hand.
 - That the examples above print what they say, and can be released from a new project (test/new_user.sh).
 - That a program with no claims of its own can be released, for nine types of key (test/key_types.sh). slow/own_keys.sh releases one with claims, whose keys are records and hashes. It takes a few minutes, so run it by hand after changing a proof.
 
-The tests also compare the package with a plain model, over generated histories, edits and queries, and across saving and reloading.
+The tests also compare the package with a plain model, over generated histories, edits, renames and queries, and across saving and reloading.
 
 ## Speed
 A search looks at the items of its rarest required tag or alternatives, or at every item if it has none, as with a bare `:none_of`. It tests each of them against the query, part by part, so an `:any_of` of 10,000 tags that finds 10,000 items takes 0.4 s, and ten times as many of both take 44 s.
@@ -132,4 +167,6 @@ A new rule looks only at the items that have its tags, and a repeated one looks 
 
 An edit, a preview or an undo looks only at its own items, once any query has found them. An edit follows the implications of each of their direct tags separately, so an item with 10,000 direct tags that all lie on one chain takes 3 s.
 
-bench/main.stet files a million photos with 8 tags each in about 3 s and 1.3 GB. A search that finds a thousand then takes 1 ms with its counts, and one that finds them all takes 0.4 s. Moving 200,000 of them to another tag takes 0.7 s, and so does undoing that. For ten keys, each takes under 0.1 ms.
+A rename looks at the items that have the old name. It looks at those that have the new name only if the old one implies something or is in a family. It also looks once or twice at each tag that implies others, so with a million such tags, even a small rename takes 35 ms.
+
+bench/main.stet files a million photos with 8 tags each in about 3 s and 1.3 GB. A search that finds a thousand then takes 1 ms with its counts, and one that finds them all takes 0.4 s. Moving 200,000 of them to another tag takes 0.7 s, and so does undoing that. For ten keys, each takes under 0.1 ms. Renaming a tag that ten of them have takes 0.1 ms, and one that they all have takes 2.5 s.
