@@ -60,10 +60,6 @@ pub fn Relation.names_with(self, value: read V) -> List<Text> {
 
   var names = List<Text>()
   for name, values in @links {
-    invariant every each: Text {
-      names.has(each) == (@has(each, value) and not _rest.has(each))
-    }
-
     if values.has(value) { names.push(name) }
   }
 

@@ -343,7 +343,6 @@ pub proof fn rename_supports_as_foreseen(
     renamed_chain_is_foreseen(before, after, old_name, new_name, direct, new_direct, steps)
   }
 
-  support_is_closed(after, new_direct)
   support_survives_rename(before, after, old_name, new_name, direct, new_direct)
   if is_supported(after, new_direct, new_name) {
     support_survives_rename(before, after, old_name, new_name, [old_name, new_name], new_direct)
@@ -369,7 +368,6 @@ proof fn renamed_chain_is_foreseen(
 
   decreases max(steps.count, 0)
 
-  support_is_closed(before, direct)
   support_is_closed(before, [old_name, new_name])
   if steps.count > 0 {
     renamed_chain_is_foreseen(before, after, old_name, new_name, direct, new_direct, Steps {

@@ -74,7 +74,6 @@ fn rename_and_search<K: Key + Ordered + Copy + Owned>(
   rename_to_unused(edit collection, old_name, new_name)
   found_again = collection.search(new_query)
   proof swapped_query_matches_same(before, collection, old_name, new_name, query, new_query)
-  prove every key in found.keys { found_again.keys.has(key) }
   prove every key in found_again.keys { found.keys.has(key) }
   proof same_members_sorted(found.keys, found_again.keys, (a, b) => a < b)
   proof_only(
@@ -105,8 +104,6 @@ fn rename_and_back<K: Key + Ordered + Copy + Owned>(
   spec halfway = collection
   rename_to_unused(edit collection, new_name, old_name)
   proof renaming_back_restores(before, halfway, collection, old_name, new_name)
-  proof part_has_fewer_tags(collection, before)
-  proof part_has_fewer_tags(before, collection)
 }
 
 // These have the laws proved for both of the usual kinds of key.

@@ -374,8 +374,6 @@ pub proof fn new_name_is_kept<K: Key + Ordered + Copy + Owned>(
       collection.has_tag_after_rename(key, old_name, new_name, new_name)
     }
   }
-
-  implying.support_is_closed(collection.implied, [old_name, new_name])
 }
 
 // A collection that doesn't mention the old name is already as a rename would leave it.
@@ -412,14 +410,11 @@ pub proof fn renaming_back_restores<K: Key + Ordered + Copy + Owned>(
 
   claim after.is_part_of(before) and before.is_part_of(after)
 
-  direct_tags_are_held(before)
   prove every key: K { not before.has_direct_tag(key, new_name) }
 }
 
 proof fn direct_tags_are_held<K: Key + Ordered + Copy + Owned>(collection: Collection<K>) {
   claim every key, item in collection.items.by_key {
     every tag in item.direct { collection.has_tag(key, tag) }
-  } by {
-    implying.support_is_closed(collection.implied, item.direct)
   }
 }
