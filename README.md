@@ -133,14 +133,15 @@ The old name is then free, like any tag that was never used. Reports of earlier 
 ## What's proved
 The proofs are checked for Int and Text keys. To rely on one for another type of key, put a claim on your own function that makes the call, as slow/own_keys.sh does.
 - An item has a tag exactly when it's direct, or a chain of implications leads to it from a direct tag.
-- No item ever has two tags of one family, so a search for one of them never offers another.
-- A refused change leaves everything as it was. Each Conflict names an item, and two tags of one family that the change would have left it with, so nothing harmless is refused. A refused implication or rename names the least key of the items in its way.
+- No item ever has two tags of one family. So in a search for one of a family's tags, the others count 0.
+- A change is refused only if it would leave an item with two tags of one family, and then nothing changes. Each Conflict names such an item and its two tags. For an implication or a rename, it's the one with the least key.
 - An accepted change does what the tables say to the direct tags or the rules, and changes no other direct tag or rule.
-- An edit or an undo changes all of its items or none, and no other item and no rule. Its report says exactly what changed, in order, and its refusal lists every item that would have a clash, once and in order.
-- With nothing to drop, a move detaches only tags that couldn't have stayed beside its own. With nothing to attach, it's refused only if its own tags, with what they imply, clash.
+- An edit or an undo changes all of its items or none, and no other item and no rule. Its report says exactly what changed, in order. Its refusal lists every item that would have two tags of one family, once and in order.
+- An edit with no `drop` detaches only tags that an item couldn't have together with those of `move_to`. An edit with no `attach` is refused only if the tags of `move_to`, with what they imply, exclude each other.
 - A preview gives the very report or refusal that the edit would. Undoing an edit straight away is never refused, and gives back the same items, tags and rules.
-- A rename changes the direct tags and the rules just as described above, and says rightly whether the old name was in use. Once a tag has another name, the old one is on no item and in no rule. Every item that had it has the new one, no item has lost any other tag, and one that had neither name has gained none.
-- Renaming to an unused name is never refused. Any query, with the two names swapped, then finds the same items with the same counts. Renaming back is never refused either, and gives back the same items, tags and rules.
+- A rename changes the direct tags and the rules just as described above, and says rightly whether the old name was in use.
+- Once a tag has another name, the old one is on no item and in no rule, and every item that had it has the new one. No item loses any other tag, and an item that had neither name gains no tag.
+- Renaming to an unused name is never refused. Searches then find the same items with the same counts, once you swap the two names in the query and the counts. Renaming back is never refused either, and gives back the same items, tags and rules.
 - A search gives every matching item once, in order, and no others. `:all_of([])` finds all `size()` of them.
 - Each count is the number of the result's items that have the tag, and equals the size of the narrowed query.
 - `ranked_counts` has each count once, with the largest first, and ties in ascending order of their tags.
