@@ -22,3 +22,27 @@ README.md names each of these gaps, but they could still hurt a user.
 
 ### What README.md calls proved
 I read each statement against its claims and their helpers, and found none that says more than is proved. I reworded those that were hard to read.
+
+## 2027-01-07, at e50ffc9
+No bug found. I read the code, and tried what the review above didn't.
+
+### What I tried
+All of it ran outside this repository, and none of it is committed.
+- A library that wraps the package, built for JavaScript, Wasm and Python. All three gave the same answers and messages over 2,000 random histories of 120 steps. Names included `__proto__`, a leading byte order mark, and text that UTF-16 orders differently. Each also searched by a query that's 1,000,000 deep, Python on a 512 KB stack.
+- Releasing a program that imports the package both directly and through that library, and 200 tasks that edit and undo in one shared collection.
+- Sixteen more types of key, such as Decimal, Moment, i128, Char, Frozen and `()`, for the order of results, reports and refusals.
+- Saving a collection, a report and a query as JSON, reading them back, and then undoing and searching.
+- Users' own proofs: slow/own_keys.sh, which the gate doesn't run, and `claim never panics` with Int and tuple keys.
+- 3,000,000 rounds in which items, tags and rules come and go. Memory peaked at 13 MB.
+- A million tied counts, a family of a million tags, and 200 layers of diamond-shaped implications, with and without a cycle. No call took over 10 s.
+- Wide queries among the benchmark's million photos. A `:none_of` of 100 tags takes 1 s, and one of 1,000 takes 7 s.
+
+### For the owner to decide
+README.md or NOTES.md allows each of these, but they could still hurt a user. The three above are still open.
+
+4. **An undo after a merge can take away a tag that the item had before the edit.** Item 1 has outside. Attach outdoors by an edit, rename outside to outdoors, and undo the edit. It's accepted, and 1 has no tags at all. This is a worse case of 1, since a tag is lost. Should README.md say to discard reports after a merge?
+5. **Merging a rare tag into a common one that it implies is slow,** though only its own items change. That's the ticket's terrier and dog. Among the benchmark's million photos, give 50 new tags ten photos each, let each imply animal, and rename each to animal. That takes 85 s. An edit and a `remove_implication` for each do the same job in 1 ms in all. "Speed" says that such a rename looks at the new name's items. Should it be as quick as mending a misspelling?
+6. **Merging a tag into a broader one can spoil other tags without failing,** and renaming back doesn't mend it. Both cases follow the ticket's rule. Should README.md warn of them, or should a rename have a preview?
+   - Terrier and beagle each imply dog, the family breed has both, and no item is a beagle yet. Rename terrier to dog. Dog is now in breed, so every later tagging with beagle is refused.
+   - Terrier implies dog, dog implies animal, and item 2 has animal and fish. Rename terrier to animal. Animal now implies dog, so 2 is a dog.
+7. **An old report can change a new item that reuses a key.** The family audience has private and public. Move item 1 from public to private, remove it, and add another item 1 with passport and private. Undoing the move makes the new item public. NOTES.md gives this rule, but README.md doesn't. File names make likely keys, so should it?
