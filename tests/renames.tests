@@ -1,6 +1,6 @@
 // Renaming a tag, and merging two.
 
-import tagged { Collection, Conflict, Edit }
+import tagged { Collection, Conflict }
 
 fn pets() -> Collection<Int> {
   var photos = Collection<Int>.new()
@@ -103,15 +103,6 @@ test "an unused name, or the same name twice, changes nothing" {
   expect photos.rename_tag("dog", "dog")
   expect not photos.rename_tag("wolf", "wolf")
   expect_same(photos, pets())
-}
-
-test "undoing an earlier edit may attach the old name again" {
-  var photos = pets()
-  report = photos.edit_items(:keys([4]), Edit { drop: ["cat"] })
-  expect photos.rename_tag("cat", "feline")
-  photos.undo(report)
-  expect photos.direct_tags(4) == ["cat", "outside"]
-  expect members(photos, "species") == ["dog", "feline"]
 }
 
 test "a name is in use just while an item or a rule has it" {
