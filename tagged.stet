@@ -63,6 +63,16 @@ Refusal<K: Shown> is Shown {
   fn text(self) -> Text { @conflicts.map(each => each.text()).join("; ") }
 }
 
+// Why an undo was refused: its report lists `tag`, which was the old or the new name in a later
+// rename. If there are several such tags, it's the least.
+pub data OutOfDate { tag: Text }
+
+OutOfDate is Shown {
+  fn text(self) -> Text {
+    "the report is out of date, since {@tag} was in a later rename"
+  }
+}
+
 fn conflict<K: Copy + Owned>(item: K, clash: Clash) -> Conflict<K> {
   Conflict { item, family: clash.family, first: clash.first, second: clash.second }
 }
@@ -265,7 +275,8 @@ pub fn Collection.preview(self, selection: Selection<K>, request: Edit) -> Repor
 
 // Detaches the tags that a report's items gained and attaches those that they lost, for all of the
 // items that still exist or for none. It reports what really changed, so undoing that is a redo.
-pub fn Collection.undo(edit self, report: Report<K>) -> ignorable Report<K> fails Refusal<K> {
+pub fn Collection.undo(edit self, report: Report<K>) -> ignorable Report<K>
+    fails Refusal<K> | OutOfDate {
   spec before = old self
 
   claim if succeeds {

@@ -1,7 +1,7 @@
 // Times each call on a made-up photo library. The argument is the number of photos, which is a
 // million by default.
 
-import tagged { Collection, Conflict, Edit, Query, Refusal, Report, Selection }
+import tagged { Collection, Conflict, Edit, OutOfDate, Query, Refusal, Report, Selection }
 
 type BadArguments {}
 
@@ -9,7 +9,7 @@ BadArguments is Shown {
   fn text(self) -> LogLine { "expected the number of photos, or no arguments" }
 }
 
-fn timed(label: Str, work: fn() -> Int fails Conflict<Int> | Refusal<Int>) {
+fn timed(label: Str, work: fn() -> Int fails Conflict<Int> | Refusal<Int> | OutOfDate) {
   start = Clock.monotonic()
   answer = work()
   Console.print("{label}: {answer} in {Clock.monotonic() - start}")

@@ -201,7 +201,7 @@ test "only an item's final tags are judged" {
 }
 
 fn refusal_to_undo(edit issues: Collection<Int>, report: Report<Int>) -> Refusal<Int>? {
-  _ = issues.undo(report) catch refusal { return refusal }
+  _ = issues.undo(report) catch Refusal(refusal) { return refusal }
   none
 }
 

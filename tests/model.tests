@@ -3,7 +3,7 @@
 // package's.
 
 import random
-import tagged { Collection, Conflict, Edit, Query, Refusal, Report, Selection }
+import tagged { Collection, Conflict, Edit, OutOfDate, Query, Refusal, Report, Selection }
 import ./saving { reloaded }
 
 // There are few of each, so that steps often meet.
@@ -342,18 +342,34 @@ fn Choice.selection(self) -> Selection<Int> {
   }
 }
 
-type Outcome = accepted(Report<Int>) | refused(Refusal<Int>)
+// A report that the collection gave, with the names that renames have had since.
+type Given { report: Report<Int>, renamed: Set<Tag> = Set() }
 
-fn outcome_of(call: fn() -> Report<Int> fails Refusal<Int>) -> Outcome {
-  :accepted(call() catch refusal { return :refused(refusal) })
+fn Given.spoiled_tags(self) -> List<Text> {
+  names(Tag.all.filter(tag => @renamed.has(tag))).filter(name => {
+    @report.any((_, change) => change.lost.has(name) or change.gained.has(name))
+  })
+}
+
+type Outcome = accepted(Report<Int>) | refused(Refusal<Int>) | out_of_date(Text)
+
+fn outcome_of(call: fn() -> Report<Int> fails Refusal<Int> | OutOfDate) -> Outcome {
+  report = call() catch failure {
+    return match failure {
+      Refusal(refusal) => :refused(refusal)
+      OutOfDate(stale) => :out_of_date(stale.tag)
+    }
+  }
+
+  :accepted(report)
 }
 
 // Checks an edit's or an undo's outcome, and keeps the report and the new state if it was accepted.
-fn settle(outcome: Outcome, proposed: Model, edit model: Model, edit reports: List<Report<Int>>) {
+fn settle(outcome: Outcome, proposed: Model, edit model: Model, edit reports: List<Given>) {
   match outcome {
     :accepted(report) => {
       expect proposed.keys_with_clashes() == [] and rows(report) == proposed.rows_since(model)
-      if not report.is_empty() { reports.push(report) }
+      if not report.is_empty() { reports.push(Given { report }) }
       model = proposed
     }
     :refused(refusal) => {
@@ -361,17 +377,34 @@ fn settle(outcome: Outcome, proposed: Model, edit model: Model, edit reports: Li
       expect refusal.conflicts.map(each => each.item) == proposed.keys_with_clashes().sorted()
       for conflict in refusal.conflicts { expect_real_clash(proposed, conflict) }
     }
+    :out_of_date(tag) => panic("no rename of {tag} stands in the way")
+  }
+}
+
+fn undo(edit real: Collection<Int>, edit model: Model, edit reports: List<Given>, given: Given) {
+  outcome = outcome_of(() => real.undo(given.report))
+  if given.spoiled_tags().min() is some(least) {
+    expect outcome == :out_of_date(least)
+  } else {
+    settle(outcome, model.after_undo(given.report), edit model, edit reports)
   }
 }
 
 fn take_action(
   edit real: Collection<Int>,
   edit model: Model,
-  edit reports: List<Report<Int>>,
+  edit reports: List<Given>,
   action: Action,
 ) {
   match action {
-    :step(step) => take_step(edit real, edit model, step)
+    :step(step) => {
+      before = copy model
+      take_step(edit real, edit model, step)
+      if model == before { return }
+      for edit given in reports {
+        if step is :rename_tag(from, to) { given.renamed.extend([from, to]) }
+      }
+    }
     :edit_items(request) => {
       selection = request.choice.selection()
       (drop, move_to, attach) = (names(request.drop), names(request.move_to), names(request.attach))
@@ -397,19 +430,14 @@ fn take_action(
     }
     :undo(pick) => {
       if reports.is_empty() { return }
-      report = reports[reports.size - 1 - pick % reports.size]
-      settle(
-        outcome_of(() => real.undo(report)),
-        model.after_undo(report),
-        edit model,
-        edit reports,
-      )
+      given = reports[reports.size - 1 - pick % reports.size]
+      undo(edit real, edit model, edit reports, given)
     }
   }
 }
 
 test "edits and undos agree with the model" (actions: List<Action>, filter: Filter) {
-  var real = Collection<Int>.new(), model = Model {}, reports = List<Report<Int>>()
+  var real = Collection<Int>.new(), model = Model {}, reports = List<Given>()
   for action in actions {
     take_action(edit real, edit model, edit reports, action)
     expect_same_state(real, model)
@@ -420,11 +448,25 @@ test "edits and undos agree with the model" (actions: List<Action>, filter: Filt
 
 test "edits and undos agree with the model over long runs" {
   var rng = random.new(each(20..30)), real = Collection<Int>.new(), model = Model {}
-  var reports = List<Report<Int>>()
+  var reports = List<Given>()
   for _ in 0..400 {
     take_action(edit real, edit model, edit reports, random_action(edit rng))
     expect_same_state(real, model)
     expect_same_search(real, model, random_filter(edit rng, 1))
+  }
+}
+
+// A history undoes few of its reports, so each is also undone on a copy after every action.
+test "undoing any earlier report agrees with the model, all through a long run" {
+  var rng = random.new(each(40..50)), real = Collection<Int>.new(), model = Model {}
+  var reports = List<Given>()
+  for _ in 0..200 {
+    take_action(edit real, edit model, edit reports, random_action(edit rng))
+    for given in reports {
+      var undone = copy real, expected = copy model, ignored = List<Given>()
+      undo(edit undone, edit expected, edit ignored, given)
+      expect_same_state(undone, expected)
+    }
   }
 }
 
