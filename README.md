@@ -128,7 +128,17 @@ The new name takes the old one's place in direct tags, on both sides of implicat
 
 If the new name is in use too, the two become one tag, with the items and the rules of both. Whatever would be listed twice is kept once, and an implication from one of the two names to the other goes. Renaming back doesn't part them again. If any item would end with two exclusive tags, nothing changes, and the call fails with a Conflict. That names the least such key, and the tags as they would have been called.
 
-The old name is then free, like any tag that was never used. Reports of earlier edits aren't rewritten, so undoing one may attach the old name again.
+The old name is then free, like any tag that was never used. Earlier reports that list either name can't be undone any more.
+
+## Undoing an old report
+A report is *out of date* once a later rename has had, as its old or new name, a tag that the report lists as lost or gained for any item. Renaming back doesn't mend that, and a rename that's refused or changes nothing doesn't count. `undo` then changes nothing, and fails with `OutOfDate { tag }` for the least such tag. That comes before any clash, so catch both `OutOfDate(…)` and `Refusal(…)`.
+
+You can save a report, trim it or write one by hand, and undo it in a reloaded collection. But **renames are only sure to be noticed by the collection that gave the report,** and only if each Change keeps its `stamp`.
+- JSON and bytes save the stamp with the Change. In a format of your own, write `"{change.stamp}"`, and read it with `Stamp.read(text)`.
+- A Change that you write as `Change { lost, gained }` has a blank stamp, and is undone as it stands. `==` ignores stamps.
+- A reloaded collection doesn't know what happened before it was loaded.
+
+A collection remembers each name that a rename has had, for as long as it lasts.
 
 ## What's proved
 The proofs are checked for Int and Text keys. To rely on one for another type of key, put a claim on your own function that makes the call, as slow/own_keys.sh does.

@@ -3,6 +3,7 @@
 import ./families { Families, excludes, excludes_any, members_among }
 import ./implications { Implications, closure, is_supported }
 import ./query { Query }
+import ./stamps { Renames, Stamp }
 
 // The items to edit. A repeated key counts once, and a key with no item is passed over.
 pub type Selection<K> = matching(Query) | keys(List<K>)
@@ -15,8 +16,10 @@ pub data Edit {
   attach: List<Text> = [],   // Attaches these, and pushes nothing aside.
 }
 
-// The direct tags that an item lost and gained, each in ascending order.
-pub data Change { lost: List<Text>, gained: List<Text> }
+// The direct tags that an item lost and gained, each in ascending order. `stamp` lets an undo
+// notice what has happened since. Keep it when you save or trim a change, and leave it out of your
+// own.
+pub data Change { lost: List<Text>, gained: List<Text>, stamp: Stamp = Stamp.blank() }
 
 // The items whose direct tags changed, in ascending order of their keys. It's a Map, so that even a
 // report that a user has saved or trimmed can't say two things about one item.
@@ -58,18 +61,48 @@ pub fn detached_among(
 
 // Returns what really changes if some tags are detached and then some are attached, or none if the
 // direct tags end as they began.
-pub fn find_change(direct: [Text], detached: Set<Text>, attached: Set<Text>) -> Change? {
+pub fn find_change(
+  direct: [Text],
+  detached: Set<Text>,
+  attached: Set<Text>,
+  stamp: Stamp,
+) -> Change? {
   claim is_difference(
     result,
     direct,
     tag => attached.has(tag) or (direct.has(tag) and not detached.has(tag)),
   )
 
+  claim if result is some(change) { identical(change.stamp, stamp) }
+
   had = Set.of(direct)
   lost = had.filter(tag => detached.has(tag) and not attached.has(tag))
   gained = attached.difference(had)
   if lost.is_empty() and gained.is_empty() { return none }
-  Change { lost: lost.into_list().sorted(), gained: gained.into_list().sorted() }
+  Change { lost: lost.into_list().sorted(), gained: gained.into_list().sorted(), stamp }
+}
+
+// Returns the least tag that a report lists and a later rename has had, if there is one.
+pub fn find_outdated<K: Key>(report: Report<K>, renames: Renames) -> Text? {
+  claim if result is some(least) {
+    any _, change in report { is_outdated(change, renames, least) }
+  }
+
+  claim every _, change in report {
+    every tag: Text {
+      if is_outdated(change, renames, tag) { result is some(least) and least <= tag }
+    }
+  }
+
+  var least: Text? = none
+  for _, change in report {
+    for tag in change.lost + change.gained {
+      if not change.stamp.is_before_rename(renames.latest(tag)) { continue }
+      if least is not some(other) or tag < other { least = tag }
+    }
+  }
+
+  least
 }
 
 // Returns an item's direct tags after this change, each once.
@@ -82,6 +115,12 @@ internal fn Change.applied_to(self, direct: [Text]) -> List<Text> {
 
   lost = Set.of(@lost)
   Set.of(direct.filter(tag => not lost.has(tag)) + @gained).into_list()
+}
+
+// Whether a change lists a tag that a later rename has had as either name.
+pub spec fn is_outdated(change: Change, renames: Renames, tag: Text) -> Bool {
+  (change.lost.has(tag) or change.gained.has(tag))
+    and change.stamp.is_before_rename(renames.latest(tag))
 }
 
 // Whether an edit detaches this direct tag, though it may then attach it again.

@@ -12,7 +12,9 @@ part proofs/tagged
 must only panic explicitly
 must terminate
 
-import ./edits { detached_among, find_change, is_detached, is_difference }
+import ./edits {
+  detached_among, find_change, find_outdated, is_detached, is_difference, is_outdated,
+}
 import ./families {
   Clash, Families, excludes, find_clash, find_clash_on_joining, find_clash_on_merging,
   is_consistent, is_consistent_with, has_one_at_most, is_consistent_after_rename,
@@ -23,12 +25,14 @@ import ./implications as implying { Implications, closure, is_closure, is_suppor
 import ./items { Item, Items }
 import ./names { has_renamed_tags }
 import ./query
+import ./stamps { Renames }
 
 pub type Query = query.Query
 pub type Found<K> = found.Found<K>
 pub type Selection<K> = edits.Selection<K>
 pub type Edit = edits.Edit
 pub type Change = edits.Change
+pub type Stamp = stamps.Stamp
 pub type Report<K: Key> = edits.Report<K>
 
 // K is the type of the items' keys, such as a file's name or an issue's number.
@@ -36,6 +40,7 @@ pub type Collection<K: Key + Ordered + Copy + Owned> {
   items: Items<K>,
   implied: Implications,
   families: Families,
+  renames: Renames,
 }
   // An item has a tag exactly as long as one of its direct tags supports it.
   claim every _, item in @items.by_key { is_closure(@implied, item.direct, item.tags) }
@@ -85,7 +90,12 @@ pub fn Collection.new() -> Collection<K> {
     }
   }
 
-  Collection { items: Items<K>.new(), implied: Implications.new(), families: Families.new() }
+  Collection {
+    items: Items<K>.new(),
+    implied: Implications.new(),
+    families: Families.new(),
+    renames: Renames.new(),
+  }
 }
 
 // Returns the number of items, including those with no tags.
@@ -275,6 +285,7 @@ pub fn Collection.preview(self, selection: Selection<K>, request: Edit) -> Repor
 
 // Detaches the tags that a report's items gained and attaches those that they lost, for all of the
 // items that still exist or for none. It reports what really changed, so undoing that is a redo.
+// It's refused if a later rename has had a tag that the report lists.
 pub fn Collection.undo(edit self, report: Report<K>) -> ignorable Report<K>
     fails Refusal<K> | OutOfDate {
   spec before = old self
@@ -292,6 +303,15 @@ pub fn Collection.undo(edit self, report: Report<K>) -> ignorable Report<K>
     before.is_refusal(refusal, key => before.direct_after_undo(report, key))
   }
 
+  // An out-of-date report is always refused as that, whatever clashes there would be.
+  claim (fails OutOfDate) == any tag: Text { before.is_out_of_date(report, tag) }
+  claim if fails OutOfDate(refusal) {
+    before.is_out_of_date(report, refusal.tag) and every tag: Text {
+      if before.is_out_of_date(report, tag) { refusal.tag <= tag }
+    }
+  }
+
+  if find_outdated(report, @renames) is some(tag) { fail OutOfDate { tag } }
   reversal = @reversal_of(report)
   proof report_gives_same_tags(self, reversal, key => @direct_after_undo(report, key))
   @refuse_clashes(reversal)
@@ -482,6 +502,7 @@ pub fn Collection.rename_tag(edit self, old_name: Text, new_name: Text) -> ignor
 
   claim if succeeds and old_name != new_name and before.mentions(old_name) {
     @is_after_rename(before, old_name, new_name)
+      and @renames.is_after_recording(before.renames, old_name, new_name)
   }
 
   claim if fails { identical(self, before) }
@@ -500,6 +521,7 @@ pub fn Collection.rename_tag(edit self, old_name: Text, new_name: Text) -> ignor
   @refuse_rename_clashes(affected, old_name, new_name)
   implying.rename(edit @implied, old_name, new_name)
   @families.rename(old_name, new_name)
+  @renames.record(old_name, new_name)
   @items.rename(@implied, affected, old_name, new_name)
   proof renamed_items_are_as_foreseen(before, @items, @implied, affected, old_name, new_name)
   true
@@ -589,7 +611,7 @@ fn Collection.changes_for(self, selection: Selection<K>, request: Edit) -> Repor
       )
     }
 
-    found = find_change(@items.item(key).direct, detached, attached)
+    found = find_change(@items.item(key).direct, detached, attached, @stamp())
     prove is_difference(
       found,
       @direct_list(key),
@@ -629,7 +651,7 @@ fn Collection.reversal_of(self, report: Report<K>) -> Report<K> {
 
     (key, made) = (entry.key, entry.value)
     item = @items.by_key.get(key) else continue
-    found = find_change(item.direct, Set.of(made.gained), Set.of(made.lost))
+    found = find_change(item.direct, Set.of(made.gained), Set.of(made.lost), @stamp())
     prove is_difference(found, @direct_list(key), tag => @direct_after_undo(report, key).has(tag))
     if found is some(change) { reversal[key] = change }
   }
@@ -673,6 +695,9 @@ inline fn Collection.refuse_clashes(self, report: Report<K>) fails Refusal<K> {
 
   if not conflicts.is_empty() { fail Refusal { conflicts } }
 }
+
+// Returns the stamp for a change that's reported now.
+fn Collection.stamp(self) -> Stamp { Stamp(@renames.count) }
 
 // Returns an item's direct tags as they're stored, or no tags if there's no such item.
 fn Collection.direct_list(self, key: K) -> List<Text> {
@@ -766,6 +791,11 @@ pub spec fn Collection.direct_after_edit(
   @direct_list(key).filter(tag => not is_detached(@implied, @families, request, tag))
     + request.move_to
     + request.attach
+}
+
+// Whether a report lists, for any item, a tag that a later rename has had as either name.
+pub spec fn Collection.is_out_of_date(self, report: Report<K>, tag: Text) -> Bool {
+  any _, change in report { is_outdated(change, @renames, tag) }
 }
 
 // The direct tags that undoing a report would leave an item with.

@@ -1,6 +1,10 @@
 // Undoing a report after tags have been renamed.
 
-import tagged { Collection, Edit, Report }
+import bytes { Bytes }
+import json { Json }
+import tagged { Change, Collection, Conflict, Edit, OutOfDate, Report, Stamp }
+
+data Saved is Json, Bytes { report: Report<Int> }
 
 fn tracker() -> Collection<Int> {
   var issues = Collection<Int>.new()
@@ -19,7 +23,7 @@ test "an undo after a merge doesn't take away a tag that the item had before" {
   photos.tag(1, ["outside"])
   report = photos.edit_items(:keys([1]), Edit { attach: ["outdoors"] })
   photos.rename_tag("outside", "outdoors")
-  expect photos.undo(report) fails _
+  expect photos.undo(report) fails OutOfDate { tag: "outdoors" }
   expect photos.direct_tags(1) == ["outdoors"]
 }
 
@@ -27,6 +31,78 @@ test "an undo after a rename doesn't bring back the old name" {
   var issues = tracker()
   report = move(edit issues, [1], "closed")
   issues.rename_tag("open", "active")
-  expect issues.undo(report) fails _
+  expect issues.undo(report) fails OutOfDate { tag: "open" }
   expect issues.direct_tags(1) == ["bug", "closed"]
+
+  // Renaming back doesn't mend the report, but a later one is good.
+  issues.rename_tag("active", "open")
+  expect issues.undo(report) fails OutOfDate { tag: "open" }
+  issues.undo(move(edit issues, [2], "closed"))
+  expect issues.direct_tags(2) == ["docs", "open"]
+
+  // The refusal names the least tag, and comes before the clash of done and open.
+  issues.rename_tag("closed", "done")
+  expect issues.undo(report) fails OutOfDate { tag: "closed" }
+}
+
+test "a rename of other tags, or one that's refused or changes nothing, leaves a report good" {
+  var issues = tracker()
+  report = move(edit issues, [1], "closed")
+  issues.rename_tag("bug", "defect")
+  issues.rename_tag("closed", "closed")
+  issues.rename_tag("nosuchtag", "open")
+  expect issues.rename_tag("docs", "closed") fails Conflict { item: 2, .. }
+  expect issues.undo(report) == Map.of_pairs([(1, Change { lost: ["closed"], gained: ["open"] })])
+  expect issues.direct_tags(1) == ["defect", "open"]
+}
+
+test "a preview's report and an undo's go out of date too" {
+  var issues = tracker()
+  foreseen = issues.preview(:keys([1]), Edit { move_to: ["closed"] })
+  undone = issues.undo(move(edit issues, [1], "closed"))
+  issues.rename_tag("closed", "done")
+  expect issues.undo(each(foreseen, undone)) fails OutOfDate { tag: "closed" }
+}
+
+test "a removed item's tags put a report out of date, until they're trimmed from it" {
+  var issues = tracker()
+  var report = issues.edit_items(:keys([1, 2]), Edit { drop: ["bug", "docs"] })
+  issues.remove(1)
+  issues.tag(3, ["bug"])
+  issues.rename_tag("bug", "defect")
+  expect issues.undo(report) fails OutOfDate { tag: "bug" }
+  report.swap_remove(1)
+  expect issues.undo(report).keys() == [2]
+}
+
+test "a saved report still goes out of date" {
+  var issues = tracker()
+  issues.rename_tag("closed", "done")
+  saved = Saved { report: move(edit issues, [1], "done") }
+  issues.rename_tag("open", "active")
+  change = saved.report[1]
+  stamp = Stamp.read("{change.stamp}") else panic("a stamp's text reads back")
+  read_back = each(
+    json.try_decode<Saved>(json.encode(saved)),
+    bytes.try_decode<Saved>(bytes.encode(saved)),
+    Saved {
+      report: Map.of_pairs([(1, Change { lost: change.lost, gained: change.gained, stamp })]),
+    },
+  )
+
+  expect read_back is some(again) and again == saved
+  expect issues.undo(read_back?.report else Map()) fails OutOfDate { tag: "open" }
+}
+
+test "a report that was saved with no stamps is undone as it stands" {
+  var issues = tracker()
+  issues.rename_tag("bug", "defect")
+  saved = json.decode<Saved>(`{"report":[[1,{"lost":["urgent"],"gained":["defect"]}]]}`)
+  issues.undo(json.decode<Saved>(json.encode(saved)).report)
+  expect issues.direct_tags(1) == ["open", "urgent"]
+}
+
+test "an out-of-date refusal's message names the tag" {
+  expect "{OutOfDate { tag: "open" }}"
+    == "the report is out of date, since open was in a later rename"
 }
