@@ -247,14 +247,6 @@ test "an undo is judged by the current rules" {
   expect issues.direct_tags(4) == ["docs", "low"]
 }
 
-test "an undo applies to an item that was removed and added again" {
-  var issues = tracker()
-  report = issues.edit_items(:keys([1]), closing())
-  issues.remove(1)
-  issues.tag(1, ["docs"])
-  expect rows(issues.undo(report)) == [(1, [], ["triage"])]
-}
-
 test "a report that a user built may be out of order, and have repeats" {
   var issues = tracker(), report = Report<Int>()
   report[5] = Change { lost: ["low", "docs", "low"], gained: [] }

@@ -1,4 +1,4 @@
-// Undoing a report after tags have been renamed.
+// Undoing a report after tags have been renamed, or items removed.
 
 import bytes { Bytes }
 import json { Json }
@@ -105,4 +105,21 @@ test "a report that was saved with no stamps is undone as it stands" {
 test "an out-of-date refusal's message names the tag" {
   expect "{OutOfDate { tag: "open" }}"
     == "the report is out of date, since open was in a later rename"
+}
+
+test "an undo passes over a new item that reuses a key, but not one that was retagged" {
+  var photos = Collection<Int>.new()
+  photos.exclude("audience", ["private", "public"])
+  for key in 1..=2 { photos.tag(key, ["public"]) }
+  report = move(edit photos, [1, 2], "private")
+  photos.remove(1)
+  photos.tag(1, ["passport", "private"])
+  photos.set_tags(2, ["beach", "private"])
+  expect photos.undo(report)
+    == Map.of_pairs([(2, Change { lost: ["private"], gained: ["public"] })])
+  expect photos.direct_tags(1) == ["passport", "private"]
+
+  // The new item's own reports apply to it.
+  expect photos.undo(move(edit photos, [1], "public"))
+    == Map.of_pairs([(1, Change { lost: ["public"], gained: ["private"] })])
 }
