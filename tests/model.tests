@@ -307,11 +307,12 @@ fn Model.after_edit(self, request: Request) -> Model {
   next
 }
 
-fn Model.after_undo(take self, report: Report<Int>) -> Model {
-  for key, change in report {
+fn Model.after_undo(take self, given: Given) -> Model {
+  for key, change in given.report {
+    if given.removed.has(key) { continue }
     for tag in Tag.all {
       if change.gained.has(tag.name) { @attached.swap_remove((key, tag)) }
-      if change.lost.has(tag.name) and @keys.has(key) { @attached.add((key, tag)) }
+      if change.lost.has(tag.name) { @attached.add((key, tag)) }
     }
   }
 
@@ -342,8 +343,9 @@ fn Choice.selection(self) -> Selection<Int> {
   }
 }
 
-// A report that the collection gave, with the names that renames have had since.
-type Given { report: Report<Int>, renamed: Set<Tag> = Set() }
+// A report that the collection gave, with the names that renames have had since, and the keys of
+// the items that have been removed since.
+type Given { report: Report<Int>, renamed: Set<Tag> = Set(), removed: Set<Int> = Set() }
 
 fn Given.spoiled_tags(self) -> List<Text> {
   names(Tag.all.filter(tag => @renamed.has(tag))).filter(name => {
@@ -386,7 +388,7 @@ fn undo(edit real: Collection<Int>, edit model: Model, edit reports: List<Given>
   if given.spoiled_tags().min() is some(least) {
     expect outcome == :out_of_date(least)
   } else {
-    settle(outcome, model.after_undo(given.report), edit model, edit reports)
+    settle(outcome, model.after_undo(given), edit model, edit reports)
   }
 }
 
@@ -403,6 +405,7 @@ fn take_action(
       if model == before { return }
       for edit given in reports {
         if step is :rename_tag(from, to) { given.renamed.extend([from, to]) }
+        if step is :remove(key) { given.removed.add(key) }
       }
     }
     :edit_items(request) => {
