@@ -1,7 +1,7 @@
 # Notes
 
 ## Open questions
-None.
+1. Should a collection be able to tell another's reports from its own? It can't today, since that takes a random id, and so a port that each user would have to grant, or a name that the user gives it. It takes another's report for one that it gave itself after as many renames and removals. A plain reload is never misjudged. But a collection that had renames or removals *before* the report was given may refuse it, or pass over its items. README.md says how to get round that.
 
 ## Rules that must always hold
 1. An item has a tag exactly as long as I attached it, or attached one that leads to it by implications.
@@ -16,7 +16,8 @@ None.
 10. A preview tells exactly what the edit would do, and undoing an edit straight away gives back the collection that I had.
 11. Once a tag has been given another name, the old one is on no item and in no rule. Every item that had it has the new one, and no item has lost any other tag.
 12. Renaming to an unused name changes only the name. Searches and counts are the same under it, and renaming back gives the collection that I had.
-13. In the collection that gave its report, an undo never acts on a tag that has been renamed or merged since.
+13. In the collection that gave its report, an undo never acts on a tag that has been renamed or merged since, and never changes an item that was added since.
+14. Items that come and go leave nothing behind in memory.
 
 ## Other rules that a user would notice
 - A rule that no item could satisfy, such as "wontfix implies open" beside "wontfix implies closed", is accepted while no item breaks it. Each later tagging with wontfix is refused.
@@ -32,7 +33,8 @@ None.
 - If several items stand in a new rule's way, the refusal names one of them. For an implication or a rename, it's the one with the least key. An edit's or an undo's refusal names them all.
 - If an item would have several clashes, which one is named can depend on the order in which its tags and the rules came, but never on the order of an edit's lists.
 - An undo treats a tag that was gained or lost as just that tag. It doesn't follow implications as a drop does, and pushes nothing aside as a move does.
-- A report can be undone twice, and applies to an item that was removed and added again under the same key.
+- A report can be undone twice.
+- A copy of a collection notices the same renames and removals as the original did when it was copied.
 - A rename to a name that's in use is refused if an item would then have two exclusive tags, even an item that never had the old name. Rule 2 outranks the merge.
 - Two tags of one family can be merged, since they're then one tag. A merge that makes a rule which no item could satisfy is accepted while no item breaks it.
 - A tag that was declared to imply itself still does after a rename. Only an implication between the two names goes.

@@ -133,12 +133,15 @@ The old name is then free, like any tag that was never used. Earlier reports tha
 ## Undoing an old report
 A report is *out of date* once a later rename has had, as its old or new name, a tag that the report lists as lost or gained for any item. Renaming back doesn't mend that, and a rename that's refused or changes nothing doesn't count. `undo` then changes nothing, and fails with `OutOfDate { tag }` for the least such tag. That comes before any clash, so catch both `OutOfDate(…)` and `Refusal(…)`.
 
-You can save a report, trim it or write one by hand, and undo it in a reloaded collection. But **renames are only sure to be noticed by the collection that gave the report,** and only if each Change keeps its `stamp`.
+An item that was removed since the report is passed over, even if its key is in use again. Retagging an item doesn't make it a new one.
+
+You can save a report, trim it or write one by hand, and undo it in a reloaded collection. But **renames and removals are only sure to be noticed by the collection that gave the report,** and only if each Change keeps its `stamp`.
 - JSON and bytes save the stamp with the Change. In a format of your own, write `"{change.stamp}"`, and read it with `Stamp.read(text)`.
 - A Change that you write as `Change { lost, gained }` has a blank stamp, and is undone as it stands. `==` ignores stamps.
 - A reloaded collection doesn't know what happened before it was loaded.
+- A stamp only counts renames and removals, and doesn't say whose they were. So if you take a report to another collection that has *earlier* ones of its own, that may refuse it or pass over its items. Set each `stamp` to `Stamp.blank()` first.
 
-A collection remembers each name that a rename has had, for as long as it lasts.
+A collection remembers each name that a rename has had, for as long as it lasts, and nothing about a removed item.
 
 ## What's proved
 The proofs are checked for Int and Text keys. To rely on one for another type of key, put a claim on your own function that makes the call, as slow/own_keys.sh does.

@@ -5,10 +5,15 @@ import ./implications { Implications, closure, is_closure }
 import ./index { Index, candidates, reindex }
 import ./names { has_renamed_tags, renamed_tags }
 import ./query { Query }
+import ./stamps { Tally, one_more }
 
 // `tags` has the direct tags and all that they imply. It's worked out afresh after each change,
 // since counting each tag's supporters would let a cycle of implications support itself.
-pub data Item { direct: List<Text>, tags: Set<Text> }
+pub data Item {
+  direct: List<Text>,
+  tags: Set<Text>,
+  removals_before: Tally = 0,  // How many items had been removed when `put` added this one.
+}
 
 pub fn Item.new(implications: Implications, take direct: List<Text>) -> Item {
   Item { tags: closure(implications, direct), direct }
@@ -17,13 +22,19 @@ pub fn Item.new(implications: Implications, take direct: List<Text>) -> Item {
 pub type Items<K: Key + Ordered + Copy + Owned> {
   pub readonly by_key: Map<K, Item>,
   index: Index<K>,
+  pub readonly removals: Tally,
 }
   // The index is never out of date.
   claim every tag: Text {
     every key: K { @index.has(tag, key) == @has_tag(key, tag) }
   }
 
-pub fn Items.new() -> Items<K> { Items { by_key: Map(), index: Index<K>.new() } }
+  claim every _, item in @by_key { item.removals_before <= @removals }
+
+  // Retagging an item doesn't make it a new one.
+  claim every pub method except [remove] { @has_same_removals(old self) }
+
+pub fn Items.new() -> Items<K> { Items { by_key: Map(), index: Index<K>.new(), removals: 0 } }
 
 pub fn Items.has_tag(self, key: K, tag: Str) -> Bool {
   @by_key.get(key) is some(item) and item.tags.has(tag)
@@ -42,26 +53,32 @@ pub fn Items.item(self, key: K) -> read Item {
   @by_key.get(key) else panic("the index has a key with no item")
 }
 
-// Adds an item, or replaces the one with this key.
+// Adds an item, or gives its tags to the one with this key.
 pub fn Items.put(edit self, key: K, take item: Item) {
-  claim identical(@by_key.get(key), some(old item))
+  claim @by_key.get(key) is some(stored)
+    and identical(stored.direct, old item.direct)
+    and identical(stored.tags, old item.tags)
+
   claim every other: K {
     other == key or identical(@by_key.get(other), (old @by_key).get(other))
   }
 
-  edit stored = @by_key.get_or_insert(key, Item { direct: [], tags: Set() })
+  edit stored =
+    @by_key.get_or_insert(key, Item { direct: [], tags: Set(), removals_before: @removals })
   reindex(edit @index, key, stored.tags, item.tags)
-  stored = item
+  stored = Item { ..item, removals_before: stored.removals_before }
 }
 
 pub fn Items.remove(edit self, key: K) -> Bool {
   claim result == (old @by_key).has(key) and not @by_key.has(key)
+  claim @removals == if result { one_more(old @removals) } else { old @removals }
   claim every other: K {
     other == key or identical(@by_key.get(other), (old @by_key).get(other))
   }
 
   item = @by_key.swap_remove(key) else return false
   reindex(edit @index, key, item.tags, Set())
+  @removals = one_more(@removals)
   true
 }
 
@@ -71,6 +88,7 @@ pub inline fn Items.refresh(edit self, implications: Implications, keys: [K]) {
 
   for at, key in keys {
     invariant @is_refreshed(old self, implications, keys[..at])
+    invariant @has_same_removals(old self)
 
     @put(key, Item(implications, @item(key).direct))
   }
@@ -87,6 +105,7 @@ pub inline fn Items.apply(edit self, implications: Implications, report: Report<
   }
 
   for key, change in report {
+    invariant @has_same_removals(old self)
     invariant every each: K {
       if report.get(each) is some(made) and not _rest.has(each) {
         @has_changed(old self, implications, each, made)
@@ -111,6 +130,7 @@ pub inline fn Items.rename(
 
   for at, key in keys {
     invariant @is_renamed(old self, implications, keys[..at], old_name, new_name)
+    invariant @has_same_removals(old self)
 
     @put(key, Item(implications, renamed_tags(@item(key).direct, old_name, new_name)))
   }
@@ -200,6 +220,17 @@ pub inline fn Items.count_tags(self, keys: [K]) -> Map<Text, Int> {
   }
 
   counts
+}
+
+// How many items had been removed when this key's was added, or will have been if it's added now.
+pub spec fn Items.removals_before(self, key: K) -> Int {
+  if @by_key.get(key) is some(item) { item.removals_before } else { @removals }
+}
+
+// Whether no item has been removed since `before`, or made to look older or newer than it is.
+pub spec fn Items.has_same_removals(self, before: Items<K>) -> Bool {
+  @removals == before.removals
+    and every key: K { @removals_before(key) == before.removals_before(key) }
 }
 
 // Whether these keys' items have just the tags that their direct tags support, and nothing else has

@@ -6,15 +6,18 @@ pub type Tally = Int where it >= 0
 
 pub fn one_more(tally: Tally) -> Tally { tally.saturating_add(1) }
 
-// Says when a change was reported, by how many renames its collection had made.
-pub type Stamp { renames: Tally }
+// Says when a change was reported, by how many renames and removals its collection had made.
+pub type Stamp { renames: Tally, removals: Tally }
 
-internal fn Stamp.new(renames: Tally) -> Stamp { Stamp { renames } }
+internal fn Stamp.new(renames: Tally, removals: Tally) -> Stamp { Stamp { renames, removals } }
 
 // The stamp of a change that's written by hand. Nothing is later than it.
-pub fn Stamp.blank() -> Stamp { Stamp(Int.max_value()) }
+pub fn Stamp.blank() -> Stamp { Stamp(Int.max_value(), Int.max_value()) }
 
+// Renames and removals are each numbered from 1, so no stamp is before number 0.
 internal fn Stamp.is_before_rename(self, number: Tally) -> Bool { @renames < number }
+
+internal fn Stamp.is_before_removal(self, number: Tally) -> Bool { @removals < number }
 
 // Changes are equal if they list the same tags, whenever they were reported.
 Stamp is Equal {
@@ -24,19 +27,21 @@ Stamp is Equal {
 // A stamp is saved as its text.
 pub Stamp is Shown, FromText {
   fn text(self) -> Text {
-    if @renames == Int.max_value() { "blank" } else { "{@renames}" }
+    is_blank = @renames == Int.max_value() and @removals == Int.max_value()
+    if is_blank { "blank" } else { "{@renames}/{@removals}" }
   }
 
   fn read(text: Str) -> Stamp? {
     if text == "blank" { return Stamp.blank() }
-    Stamp(try read_tally(text))
+    (renames, removals) = text.cut('/')
+    Stamp(try read_tally(renames), try read_tally(try removals))
   }
 }
 
 fn read_tally(text: Str) -> Tally? { Tally.of(try text.to_int()) }
 
-// The renames that changed something, which are numbered from 1. A name is never forgotten, since a
-// report can be undone at any later time.
+// The renames that changed something. A name is never forgotten, since a report can be undone at
+// any later time.
 pub type Renames { pub readonly count: Tally, numbers: Map<Text, Tally> }
   claim every tag: Text { @latest(tag) <= @count }
 

@@ -284,8 +284,8 @@ pub fn Collection.preview(self, selection: Selection<K>, request: Edit) -> Repor
 }
 
 // Detaches the tags that a report's items gained and attaches those that they lost, for all of the
-// items that still exist or for none. It reports what really changed, so undoing that is a redo.
-// It's refused if a later rename has had a tag that the report lists.
+// items that haven't been removed since or for none. It reports what really changed, so undoing
+// that is a redo. It's refused if a later rename has had a tag that the report lists.
 pub fn Collection.undo(edit self, report: Report<K>) -> ignorable Report<K>
     fails Refusal<K> | OutOfDate {
   spec before = old self
@@ -651,6 +651,9 @@ fn Collection.reversal_of(self, report: Report<K>) -> Report<K> {
 
     (key, made) = (entry.key, entry.value)
     item = @items.by_key.get(key) else continue
+
+    // The key is in use again, by an item that was added after the report's was removed.
+    if made.stamp.is_before_removal(item.removals_before) { continue }
     found = find_change(item.direct, Set.of(made.gained), Set.of(made.lost), @stamp())
     prove is_difference(found, @direct_list(key), tag => @direct_after_undo(report, key).has(tag))
     if found is some(change) { reversal[key] = change }
@@ -697,7 +700,7 @@ inline fn Collection.refuse_clashes(self, report: Report<K>) fails Refusal<K> {
 }
 
 // Returns the stamp for a change that's reported now.
-fn Collection.stamp(self) -> Stamp { Stamp(@renames.count) }
+fn Collection.stamp(self) -> Stamp { Stamp(@renames.count, @items.removals) }
 
 // Returns an item's direct tags as they're stored, or no tags if there's no such item.
 fn Collection.direct_list(self, key: K) -> List<Text> {
@@ -802,6 +805,7 @@ pub spec fn Collection.is_out_of_date(self, report: Report<K>, tag: Text) -> Boo
 pub spec fn Collection.direct_after_undo(self, report: Report<K>, key: K) -> [Text] {
   if not @has(key) { return [] }
   change = report.get(key) else return @direct_list(key)
+  if change.stamp.is_before_removal(@items.removals_before(key)) { return @direct_list(key) }
   @direct_list(key).filter(tag => not change.gained.has(tag)) + change.lost
 }
 

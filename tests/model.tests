@@ -473,6 +473,21 @@ test "undoing any earlier report agrees with the model, all through a long run" 
   }
 }
 
+test "a reloaded collection undoes each earlier report as it stands" {
+  var rng = random.new(each(50..55)), real = Collection<Int>.new(), model = Model {}
+  var reports = List<Given>()
+  for _ in 0..200 {
+    take_action(edit real, edit model, edit reports, random_action(edit rng))
+    loaded = reloaded(real, edit rng)
+    for given in reports {
+      var undone = copy loaded, expected = copy model, ignored = List<Given>()
+      removed = given.removed.difference(model.keys)
+      undo(edit undone, edit expected, edit ignored, Given { report: given.report, removed })
+      expect_same_state(undone, expected)
+    }
+  }
+}
+
 fn random_tags(edit rng: random.Rng) -> List<Tag> {
   List.filled_by(rng.below(3), _ => random_tag(edit rng))
 }

@@ -2,7 +2,9 @@
 
 import bytes { Bytes }
 import json { Json }
+import random
 import tagged { Change, Collection, Conflict, Edit, OutOfDate, Report, Stamp }
+import ./saving { reloaded }
 
 data Saved is Json, Bytes { report: Report<Int> }
 
@@ -122,4 +124,46 @@ test "an undo passes over a new item that reuses a key, but not one that was ret
   // The new item's own reports apply to it.
   expect photos.undo(move(edit photos, [1], "public"))
     == Map.of_pairs([(1, Change { lost: ["public"], gained: ["private"] })])
+}
+
+test "a report that was saved, trimmed or joined to another still passes over a new item" {
+  var issues = tracker()
+  saved = json.encode(Saved { report: move(edit issues, [1, 2], "closed") })
+  for key in 1..=2 {
+    issues.remove(key)
+    issues.tag(key, ["open"])
+  }
+
+  var report = move(edit issues, [1, 2], "closed")
+  report[1] = Change { ..json.decode<Saved>(saved).report[1], lost: [] }
+  expect issues.undo(report).keys() == [2]
+  expect issues.direct_tags(1) == ["closed"]
+}
+
+test "a saved report, and one that's written by hand, can be undone in a reloaded collection" {
+  var rng = random.new(each(0..5)), issues = tracker()
+  issues.remove(2)
+  issues.tag(2, ["docs", "open"])
+  issues.rename_tag("open", "active")
+  saved = json.encode(Saved { report: move(edit issues, [1, 2], "closed") })
+
+  // It goes the same way in the collection that gave the report.
+  if each(true, false) { issues = reloaded(issues, edit rng) }
+  reopened = Change { lost: ["closed"], gained: ["active"] }
+  expect issues.undo(json.decode<Saved>(saved).report)
+    == Map.of_pairs([(1, reopened), (2, reopened)])
+  for key in 1..=2 {
+    issues.undo(Map.of_pairs([(key, Change { lost: ["urgent"], gained: ["bug"] })]))
+  }
+
+  expect issues.direct_tags(1) == ["active", "urgent"]
+  expect issues.direct_tags(2) == ["active", "docs", "urgent"]
+}
+
+test "a stamp reads back from its text, and not from a damaged one" (renames: u32, removals: u32) {
+  for text in ["{renames}/{removals}", "{Stamp.blank()}"] {
+    expect Stamp.read(text).map(stamp => "{stamp}") == text
+  }
+
+  for text in ["", "1", "1/", "/1", "-1/0", "0/-1", "1/2/3"] { expect Stamp.read(text) is none }
 }
