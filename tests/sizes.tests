@@ -196,3 +196,14 @@ test "a tag with many items and many rules can be merged" {
   issues.rename_tag("even", "odd")
   expect issues.search(:tag("odd")).count("number") == 50_000
 }
+
+test "merging rare tags into a common one that they imply doesn't look at its other items" {
+  var photos = Collection<Int>.new()
+  merges = each(50, 2000)
+  for n in 0..merges { photos.imply("rare {n}", "animal") }
+  for key in 0..200_000 { photos.tag(key, ["animal"]) }
+  for key in 0..merges * 10 { photos.tag(key, ["rare {key / 10}"]) }
+  for n in 0..merges { expect photos.rename_tag("rare {n}", "animal") }
+  expect photos.implications() == []
+  expect photos.search(:all_of([])).ranked_counts() == [("animal", 200_000)]
+}
