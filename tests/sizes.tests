@@ -207,3 +207,23 @@ test "merging rare tags into a common one that they imply doesn't look at its ot
   expect photos.implications() == []
   expect photos.search(:all_of([])).ranked_counts() == [("animal", 200_000)]
 }
+
+// These are all the kinds of rule that an old name can have without bringing the new one anything.
+test "a merge that brings no further tag or family doesn't look at the new name's items" {
+  var photos = Collection<Int>.new()
+  photos.imply("animal", "living")
+  photos.imply("living", "thing")
+  photos.exclude("kingdom", ["animal", "plant"])
+  for key in 0..20_000 { photos.tag(key, ["animal"]) }
+  implied: List<Text> = each([], ["animal"], ["living"], ["thing"], ["rare", "animal", "thing"])
+  (is_member, is_on_item) = (each(false, true), each(false, true))
+  for key in 0..10_000 {
+    for tag in implied { photos.imply("rare", tag) }
+    if is_member { photos.exclude("kingdom", ["rare"]) }
+    if is_on_item { photos.set_tags(key, ["rare"]) }
+    photos.rename_tag("rare", "animal")
+  }
+
+  expect photos.search(:all_of([])).ranked_counts()
+    == [("animal", 20_000), ("living", 20_000), ("thing", 20_000)]
+}
