@@ -538,18 +538,32 @@ fn Collection.is_in_use(self, tag: Text) -> Bool {
 }
 
 // Returns the keys of the items that a rename could change or be refused for, in ascending order.
-// Those that only have the new name matter if the old one brings implications or families to it.
+// Those that only have the new name matter if the old one brings it a further tag or family.
 fn Collection.affected_by_rename(self, old_name: Text, new_name: Text) -> List<K> {
   claim every key: K { result.has(key) == @is_affected(key, old_name, new_name) }
   claim every i in 0..result.size {
     every j in 0..i { result[j] <= result[i] }
   }
 
-  if not @implied.has_links(old_name) and not @families.has_links(old_name) {
+  if not @items.any_has_tag(new_name) or not @brings_more(old_name, new_name) {
     return @items.keys_with(old_name)
   }
 
   @items.matching(:any_of([:tag(old_name), :tag(new_name)]))
+}
+
+// Returns whether a merge would put the new name in a further family, or lead it to a further tag.
+fn Collection.brings_more(self, old_name: Text, new_name: Text) -> Bool {
+  claim result == @has_further_rule(old_name, new_name)
+
+  if @families.get(old_name) is some(names)
+      and names.any(family => not @families.has(new_name, family)) {
+    return true
+  }
+
+  implied = @implied.get(old_name) else return false
+  reached = closure(@implied, [new_name])
+  implied.any(tag => tag != old_name and not reached.has(tag))
 }
 
 // Fails for the first of these items that a rename would leave with two tags of one family.
@@ -906,10 +920,20 @@ pub spec fn Collection.is_clash_on_rename(
 }
 
 spec fn Collection.is_affected(self, key: K, old_name: Text, new_name: Text) -> Bool {
-  @has_tag(key, old_name)
-    or (@has_tag(key, new_name) and any other: Text {
-      @implied.has(old_name, other) or @families.has(old_name, other)
-    })
+  @has_tag(key, old_name) or (@has_tag(key, new_name) and @has_further_rule(old_name, new_name))
+}
+
+// Whether the old name is in a family that the new one isn't, or implies another tag that the new
+// one doesn't lead to.
+spec fn Collection.has_further_rule(self, old_name: Text, new_name: Text) -> Bool {
+  (any family: Text {
+    @families.has(old_name, family) and not @families.has(new_name, family)
+  })
+    or any tag: Text {
+      @implied.has(old_name, tag)
+        and tag != old_name
+        and not is_supported(@implied, [new_name], tag)
+    }
 }
 
 spec fn is_ascending<K: Key + Ordered + Copy + Owned>(report: Report<K>) -> Bool {

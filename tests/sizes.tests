@@ -216,7 +216,10 @@ test "a merge that brings no further tag or family doesn't look at the new name'
   photos.exclude("kingdom", ["animal", "plant"])
   for key in 0..20_000 { photos.tag(key, ["animal"]) }
   implied: List<Text> = each([], ["animal"], ["living"], ["thing"], ["rare", "animal", "thing"])
-  (is_member, is_on_item) = (each(false, true), each(false, true))
+  is_member = each(false, true)
+
+  // No item can have a tag that both implies animal and excludes it.
+  is_on_item = each(false, true) and not (is_member and implied.has("animal"))
   for key in 0..10_000 {
     for tag in implied { photos.imply("rare", tag) }
     if is_member { photos.exclude("kingdom", ["rare"]) }
