@@ -230,3 +230,11 @@ test "a merge that brings no further tag or family doesn't look at the new name'
   expect photos.search(:all_of([])).ranked_counts()
     == [("animal", 20_000), ("living", 20_000), ("thing", 20_000)]
 }
+
+test "many implications can be declared after many items" {
+  var photos = Collection<Int>.new()
+  for key in 0..30_000 { photos.tag(key, ["common", "other {key % 1000}"]) }
+  for n in 0..100 { photos.imply("common", "further {n}") }
+  everything = photos.search(:all_of([]))
+  for n in 0..100 { expect everything.count("further {n}") == 30_000 }
+}
