@@ -238,6 +238,41 @@ test "every rename agrees with the model, all through a long run" {
   }
 }
 
+// Where an item would have several clashes, a quicker way to add its tags mustn't change which one
+// is named. So each step is also tried on a copy whose items were all tagged again after the rules.
+test "a refusal is the same whether the items or the implications came first" {
+  var rng = random.new(each(60..260)), real = Collection<Int>.new()
+  direct = List.filled_by(2, _ => names([random_tag(edit rng), random_tag(edit rng)]))
+  for key, tags in direct { real.tag(key, tags) }
+  for _ in 0..5 {
+    real.imply(random_tag(edit rng).name, random_tag(edit rng).name)
+  }
+
+  for family in Family.all {
+    _ = real.exclude(family.name, names(random_tags(edit rng))) catch _ {}
+  }
+
+  var retagged = copy real
+  for key, tags in direct { retagged.set_tags(key, tags) }
+  for one in Tag.all {
+    for other in Tag.all {
+      steps: List<Step> = [
+        :imply(one, other),
+        :rename_tag(one, other),
+        :exclude(:x, [one, other, :a]),
+      ]
+      for step in steps {
+        expect conflict_of(real, step) == conflict_of(retagged, step)
+      }
+    }
+  }
+}
+
+fn conflict_of(take real: Collection<Int>, step: Step) -> Conflict<Int>? {
+  _ = apply(edit real, step) catch conflict { return conflict }
+  none
+}
+
 fn random_tag(edit rng: random.Rng) -> Tag { Tag.all[rng.below(Tag.all.size)] }
 
 // Rules are withdrawn more often than they're added, or soon every tag would imply every other.

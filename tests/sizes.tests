@@ -238,3 +238,28 @@ test "many implications can be declared after many items" {
   everything = photos.search(:all_of([]))
   for n in 0..100 { expect everything.count("further {n}") == 30_000 }
 }
+
+// How the implications lead from common to each of many tags.
+type Shape = fan | chain | fan_to_one_member
+
+// If a rule cost as much as all of an item's tags so far, these would take a thousand times as
+// long.
+test "a rule costs no more after its items than before them, however many tags they have" {
+  var photos = Collection<Int>.new()
+  (shape, has_families) = (each(Shape.all), each(false, true))
+  for part in each([0, 1, 2], [0, 2, 1], [1, 0, 2], [1, 2, 0], [2, 0, 1], [2, 1, 0]) {
+    if part == 0 {
+      for key in 0..10 { photos.tag(key, ["common"]) }
+    } else if part == 1 {
+      for n in 0..10_000 {
+        if shape is :fan_to_one_member { photos.imply("{n}", "0") }
+        photos.imply(if shape is :chain and n > 0 { "{n - 1}" } else { "common" }, "{n}")
+      }
+    } else if has_families {
+      for n in 0..10_000 { photos.exclude("family {n}", ["{n}", "not {n}"]) }
+    }
+  }
+
+  counts = photos.search(:tag("9999")).counts
+  expect counts.size == 10_001 and counts.all((_, count) => count == 10)
+}
