@@ -1,10 +1,11 @@
 // Families of tags that exclude each other.
 
+import ./links { Links }
 import ./names { renamed }
 import ./relation { Relation }
 
 // Links each tag to the names of the families that it's in.
-pub type Families = Relation<Text>
+pub type Families = Links
 
 // Links the names of families to some of their tags.
 pub type Members = Relation<Text>

@@ -54,6 +54,24 @@ pub fn Relation.rename(edit self, old_name: Str, new_name: Str) {
   @links.get_or_insert(new_name, Set()).add_all(values)
 }
 
+// Links each of these names to a new value in place of an old one.
+pub fn Relation.replace(edit self, names: Set<Text>, old_value: read V, new_value: read V) {
+  claim @is_after_replacing(old self, name => names.has(name), old_value, new_value)
+
+  for name in names {
+    invariant @is_after_replacing(
+      old self,
+      done => names.has(done) and not _rest.has(done),
+      old_value,
+      new_value,
+    )
+
+    edit values = @links.get_or_insert(name, Set())
+    values.swap_remove(old_value)
+    values.add(new_value)
+  }
+}
+
 // Returns the names that are linked to a value. It looks at every name.
 pub fn Relation.names_with(self, value: read V) -> List<Text> {
   claim every name: Text { result.has(name) == @has(name, value) }
@@ -131,6 +149,25 @@ pub spec fn Relation.is_after_renaming(
       @has(from, to)
         == ((from != old_name and before.has(from, to))
           or (from == new_name and before.has(old_name, to)))
+    }
+  }
+}
+
+pub spec fn Relation.is_after_replacing(
+  self,
+  before: Relation<V>,
+  is_chosen: fn(Text) -> Bool,
+  old_value: read V,
+  new_value: read V,
+) -> Bool {
+  every from: Text {
+    every to: V {
+      @has(from, to)
+        == if is_chosen(from) {
+          to == new_value or (to != old_value and before.has(from, to))
+        } else {
+          before.has(from, to)
+        }
     }
   }
 }

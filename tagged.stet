@@ -520,7 +520,7 @@ pub fn Collection.rename_tag(edit self, old_name: Text, new_name: Text) -> ignor
   proof unaffected_items_keep_their_tags(before, affected, old_name, new_name)
   @refuse_rename_clashes(affected, old_name, new_name)
   implying.rename(edit @implied, old_name, new_name)
-  @families.rename(old_name, new_name)
+  @families.rename_source(old_name, new_name)
   @renames.record(old_name, new_name)
   @items.rename(@implied, affected, old_name, new_name)
   proof renamed_items_are_as_foreseen(before, @items, @implied, affected, old_name, new_name)
