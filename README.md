@@ -177,7 +177,7 @@ The tests also compare the package with a plain model, over generated histories,
 ## Speed
 A search looks at the items of its rarest required tag or alternatives, or at every item if it has none, as with a bare `:none_of`. It tests each of them against the query, part by part, so an `:any_of` of 10,000 tags that finds 10,000 items takes 0.4 s, and ten times as many of both take 44 s.
 
-A new rule looks only at the items that have its tags, and a repeated one looks at none. A tagging or a new implication works out all of each affected item's tags again, so attach many in one call, and declare implications before you load items.
+A new rule looks only at the items that have its tags, and a repeated one looks at none. An implication adds only the tags that each item lacks, so declaring implications after you load the items takes about twice as long as before. To check a family, a new rule goes through its members or the item's tags, whichever are fewer. So if items have a hundred tags, each from a family of hundreds, that order takes up to eight times as long. A tagging or a withdrawn implication works out all of each affected item's tags again, so attach many in one call.
 
 An edit, a preview or an undo looks only at its own items, once any query has found them. An edit follows the implications of each of their direct tags separately, so an item with 10,000 direct tags that all lie on one chain takes 3 s.
 

@@ -99,6 +99,52 @@ pub fn find_clash_on_joining(
   none
 }
 
+// Returns whether an item with a tag that's joining a family would then have another of its tags.
+// It looks at the item's tags or at the family's, whichever are fewer.
+pub fn has_rival_on_joining(
+  families: Families,
+  family: Text,
+  joining: Set<Text>,
+  tag: Text,
+  tags: Set<Text>,
+) -> Bool {
+  claim if tags.has(tag) and joining.has(tag) and not families.has(tag, family) {
+    result != has_one_at_most(families, family, joining, tags)
+  }
+
+  has_member(families, family, tags)
+    or if joining.size < tags.size {
+      joining.any(other => other != tag and tags.has(other))
+    } else {
+      tags.any(other => other != tag and joining.has(other))
+    }
+}
+
+// Returns false only if none of an item's tags shares a family with one that it would gain. It's
+// quick however many tags the item has, unless those families are large too.
+pub fn may_exclude(families: Families, tags: Set<Text>, gained: Set<Text>) -> Bool {
+  claim if not result {
+    every one in gained {
+      every other in tags {
+        every family: Text {
+          not (families.has(one, family) and families.has(other, family))
+        }
+      }
+    }
+  }
+
+  // With many families to go through, it would cost more than the full check that it saves.
+  gained.count(tag => families.has_links(tag)) > 16 or gained.any(tag => {
+    families.get(tag) is some(names) and names.any(family => has_member(families, family, tags))
+  })
+}
+
+fn has_member(families: Families, family: Text, tags: Set<Text>) -> Bool {
+  claim result == any tag in tags { families.has(tag, family) }
+
+  families.sources(family) is some(members) and tags.has_any(members)
+}
+
 // Returns a clash that these tags, which include both names, would have once the two were merged.
 // The merged tag is in the families of both, but can't clash with itself.
 pub fn find_clash_on_merging(

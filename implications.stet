@@ -52,6 +52,26 @@ pub fn closure(implications: Implications, direct: [Text]) -> Set<Text> {
   tags
 }
 
+// Returns the tags that an item would gain along with `first`. It stops at those that the item has,
+// since it has all that they lead to.
+pub fn closure_beyond(implications: Implications, held: Set<Text>, first: Text) -> Set<Text> {
+  var gained = Set<Text>(), followed = 0
+  if not held.has(first) { gained.add(first) }
+  while followed < gained.size {
+    decreases Size.largest() - followed
+
+    if implications.get(gained.key_at(followed)) is some(implied) {
+      for next in implied {
+        if not held.has(next) { gained.add(next) }
+      }
+    }
+
+    followed += 1
+  }
+
+  gained
+}
+
 // Puts the new name for the old one on both sides of each implication, and drops any between the
 // two. The names must differ.
 pub fn rename(edit implications: Implications, old_name: Text, new_name: Text) {

@@ -54,6 +54,39 @@ pub fn reindex<K: Key + Copy + Owned>(
   }
 }
 
+// Adds to an item's tags, and records those that are new to it.
+pub fn add_tags<K: Key + Copy + Owned>(
+  edit index: Index<K>,
+  key: K,
+  edit tags: Set<Text>,
+  gained: Set<Text>,
+) {
+  claim every tag: Text { tags.has(tag) == ((old tags).has(tag) or gained.has(tag)) }
+  claim every tag: Text {
+    every other: K {
+      index.has(tag, other)
+        == ((old index).has(tag, other)
+          or (other == key and tags.has(tag) and not (old tags).has(tag)))
+    }
+  }
+
+  for tag in gained {
+    invariant every each: Text {
+      tags.has(each) == ((old tags).has(each) or (gained.has(each) and not _rest.has(each)))
+    }
+
+    invariant every each: Text {
+      every other: K {
+        index.has(each, other)
+          == ((old index).has(each, other)
+            or (other == key and tags.has(each) and not (old tags).has(each)))
+      }
+    }
+
+    if tags.add(tag) { index.add(tag, key) }
+  }
+}
+
 // Returns keys that include every match of a query, or none if the index can't narrow it down.
 pub fn candidates<K: Key + Copy + Owned>(index: Index<K>, query: Query) -> Set<K>? {
   claim if result is some(keys) {

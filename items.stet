@@ -1,13 +1,13 @@
 // The items and their index, which only change together.
 
 import ./edits { Change, Report, Selection }
-import ./implications { Implications, closure, is_closure }
-import ./index { Index, candidates, reindex }
+import ./implications { Implications, closure, closure_beyond, is_closure }
+import ./index { Index, add_tags, candidates, reindex }
 import ./names { has_renamed_tags, renamed_tags }
 import ./query { Query }
 import ./stamps { Tally, one_more }
 
-// `tags` has the direct tags and all that they imply. It's worked out afresh after each change,
+// `tags` has the direct tags and all that they imply. It's worked out afresh whenever a tag may go,
 // since counting each tag's supporters would let a cycle of implications support itself.
 pub data Item {
   direct: List<Text>,
@@ -49,8 +49,10 @@ pub fn Items.any_has_tag(self, tag: Str) -> Bool {
 // Returns an item whose key came from the index or a search. proved.stet shows that no call reaches
 // the panic. With `@by_key[key]` in its place, a user's release would reject the package.
 // A method that's handed such keys is `inline`, so that a user's proof sees where they came from.
-pub fn Items.item(self, key: K) -> read Item {
-  @by_key.get(key) else panic("the index has a key with no item")
+pub fn Items.item(self, key: K) -> read Item { item_in(@by_key, key) }
+
+fn item_in<K: Key>(by_key: Map<K, Item>, key: K) -> edit Item {
+  by_key.get(key) else panic("the index has a key with no item")
 }
 
 // Adds an item, or gives its tags to the one with this key.
@@ -82,7 +84,17 @@ pub fn Items.remove(edit self, key: K) -> Bool {
   true
 }
 
-// Works out these items' tags again, after the implications have changed.
+// Gives these items an implied tag and all that it leads to, without going through their own.
+pub inline fn Items.add_implied(edit self, implications: Implications, keys: [K], implied: Text) {
+  for key in keys {
+    invariant @has_same_removals(old self)
+
+    edit item = item_in(edit @by_key, key)
+    add_tags(edit @index, key, edit item.tags, closure_beyond(implications, item.tags, implied))
+  }
+}
+
+// Works out these items' tags again, after an implication has been withdrawn.
 pub inline fn Items.refresh(edit self, implications: Implications, keys: [K]) {
   claim @is_refreshed(old self, implications, keys)
 
@@ -177,6 +189,24 @@ pub fn Items.keys_with(self, tag: Str) -> List<K> {
   if @index.get(tag) is some(keys) { keys.keys().sorted() } else { [] }
 }
 
+// Returns the keys of the items that have one tag and lack another, in ascending order.
+pub fn Items.keys_lacking(self, tag: Str, lacked: Str) -> List<K> {
+  claim every key: K {
+    result.has(key) == (@has_tag(key, tag) and not @has_tag(key, lacked))
+  }
+
+  claim every i in 0..result.size {
+    every j in 0..i { result[j] <= result[i] }
+  }
+
+  keys = @index.get(tag) else return []
+  if @index.get(lacked) is some(others) {
+    keys.keys().filter(key => not others.has(key)).sorted()
+  } else {
+    keys.keys().sorted()
+  }
+}
+
 // Returns each tag that's direct on any of these items.
 pub inline fn Items.direct_tags_of(self, keys: [K]) -> Set<Text> {
   claim every key in keys {
@@ -231,6 +261,20 @@ pub spec fn Items.removals_before(self, key: K) -> Int {
 pub spec fn Items.has_same_removals(self, before: Items<K>) -> Bool {
   @removals == before.removals
     and every key: K { @removals_before(key) == before.removals_before(key) }
+}
+
+// Whether these keys' items have gained these tags, and nothing else has changed since `before`.
+pub spec fn Items.has_gained(self, before: Items<K>, keys: [K], gained: Set<Text>) -> Bool {
+  every key: K {
+    if keys.has(key) {
+      @by_key.get(key) is some(item)
+        and before.by_key.get(key) is some(was)
+        and item.direct == was.direct
+        and every tag: Text { item.tags.has(tag) == (was.tags.has(tag) or gained.has(tag)) }
+    } else {
+      identical(@by_key.get(key), before.by_key.get(key))
+    }
+  }
 }
 
 // Whether these keys' items have just the tags that their direct tags support, and nothing else has

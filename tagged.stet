@@ -18,10 +18,12 @@ import ./edits {
 import ./families {
   Clash, Families, excludes, find_clash, find_clash_on_joining, find_clash_on_merging,
   is_consistent, is_consistent_with, has_one_at_most, is_consistent_after_rename,
-  is_member_after_rename,
+  is_member_after_rename, has_rival_on_joining, may_exclude,
 }
 import ./found
-import ./implications as implying { Implications, closure, is_closure, is_supported }
+import ./implications as implying {
+  Implications, closure, closure_beyond, is_closure, is_supported,
+}
 import ./items { Item, Items }
 import ./names { has_renamed_tags }
 import ./query
@@ -338,55 +340,10 @@ pub fn Collection.imply(edit self, tag: Text, implied: Text) fails Conflict<K> {
   }
 
   if @implied.has(tag, implied) { return }
-  affected = @items.keys_with(tag)
-
-  // `implied` may lead to many tags, so they're only worked out if an item would gain them.
-  gained = if affected.is_empty() { Set<Text>() } else { closure(@implied, [implied]) }
-  for at, key in affected {
-    invariant every done in affected[..at] {
-      is_consistent_with(@families, @items.by_key[done].tags, gained)
-    }
-
-    invariant every done in affected[..at] { @has_room_for(done, implied) }
-
-    prove every other: K {
-      if other < key and @has_tag(other, tag) { affected[..at].has(other) }
-    }
-
-    tags = @items.item(key).tags.union(gained)
-    if find_clash(@families, tags) is some(clash) { fail conflict(key, clash) }
-  }
-
-  prove every _, item in @items.by_key {
-    if item.tags.has(tag) { is_consistent_with(@families, item.tags, gained) }
-  }
-
+  affected = @items.keys_lacking(tag, implied)
+  @refuse_implied_clashes(affected, implied)
+  @items.add_implied(@implied, affected, implied)
   @implied.add(tag, implied)
-
-  // Only the items that have `tag` need to be refreshed.
-  prove every _, item in @items.by_key {
-    if not item.tags.has(tag) { is_closure(@implied, item.direct, item.tags) }
-  } by {
-    implying.unreached_change_is_harmless(old @implied, @implied, tag, item.direct, item.tags)
-  }
-
-  // No item gains more than the tags that were checked above.
-  prove every _, item in @items.by_key {
-    every each: Text {
-      if is_supported(@implied, item.direct, each) { item.tags.has(each) or gained.has(each) }
-    }
-  } by {
-    implying.gains_are_bounded(old @implied, @implied, tag, implied, item.direct)
-  }
-
-  @items.refresh(@implied, affected)
-
-  // So none has a clash. This is spelled out for importers whose keys are made of bytes.
-  prove every key, item in @items.by_key {
-    (old @items).by_key.get(key) is some(was) and every each in item.tags {
-      was.tags.has(each) or (was.tags.has(tag) and gained.has(each))
-    }
-  }
 }
 
 // Withdraws an implication, and returns whether it had been declared. Items lose the tags that they
@@ -461,7 +418,9 @@ pub fn Collection.exclude(edit self, family: Text, tags: [Text]) fails Conflict<
         has_one_at_most(@families, family, joining, @items.by_key[done].tags)
       }
 
-      found = find_clash_on_joining(@families, family, joining, @items.item(key).tags)
+      item = @items.item(key)
+      if not has_rival_on_joining(@families, family, joining, tag, item.tags) { continue }
+      found = find_clash_on_joining(@families, family, joining, @tags_afresh(item))
       if found is some(clash) { fail conflict(key, clash) }
     }
   }
@@ -526,6 +485,26 @@ pub fn Collection.rename_tag(edit self, old_name: Text, new_name: Text) -> ignor
   proof renamed_items_are_as_foreseen(before, @items, @implied, affected, old_name, new_name)
   true
 }
+
+// Fails for the first of these items that would have two tags of one family if it gained this one.
+inline fn Collection.refuse_implied_clashes(self, keys: [K], implied: Text) fails Conflict<K> {
+  // `implied` may lead to many tags, so they're only worked out if an item would gain them.
+  if keys.is_empty() { return }
+  reached = closure(@implied, [implied])
+  if not reached.any(tag => @families.has_links(tag)) { return }
+  is_possible = find_clash(@families, reached) is none
+  for key in keys {
+    item = @items.item(key)
+    gained = closure_beyond(@implied, item.tags, implied)
+    if is_possible and not may_exclude(@families, item.tags, gained) { continue }
+    tags = @tags_afresh(item).union(reached)
+    if find_clash(@families, tags) is some(clash) { fail conflict(key, clash) }
+  }
+}
+
+// Returns an item's tags in an order that doesn't depend on whether it came before the implications
+// or after. That order decides which of several clashes a Conflict names.
+fn Collection.tags_afresh(self, item: Item) -> Set<Text> { closure(@implied, item.direct) }
 
 // Returns whether a tag is on any item or in any rule.
 fn Collection.is_in_use(self, tag: Text) -> Bool {
@@ -601,7 +580,9 @@ inline fn Collection.refuse_rename_clashes(self, keys: [K], old_name: Text, new_
       }
     }
 
-    found = find_clash_on_merging(@families, old_name, new_name, tags)
+    if find_clash_on_merging(@families, old_name, new_name, tags) is none { continue }
+    afresh = @tags_afresh(@items.item(key)).union(gained)
+    found = find_clash_on_merging(@families, old_name, new_name, afresh)
     if found is some(clash) { fail conflict(key, clash) }
   }
 }

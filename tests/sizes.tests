@@ -263,3 +263,14 @@ test "a rule costs no more after its items than before them, however many tags t
   counts = photos.search(:tag("9999")).counts
   expect counts.size == 10_001 and counts.all((_, count) => count == 10)
 }
+
+test "a new implication doesn't go over the tags that it leads to and an item has already" {
+  var photos = Collection<Int>.new()
+  for key in 0..300 { photos.tag(key, ["common"]) }
+  for n in 0..2000 {
+    photos.imply("{n + 1}", "{n}")
+    photos.imply("common", "{n + 1}")
+  }
+
+  expect photos.search(:tag("2000")).count("0") == 300
+}
