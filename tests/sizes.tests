@@ -274,3 +274,13 @@ test "a new implication doesn't go over the tags that it leads to and an item ha
 
   expect photos.search(:tag("2000")).count("0") == 300
 }
+
+test "every tag of a large taxonomy can be renamed" {
+  var photos = Collection<Int>.new()
+  for n in 1..100_000 { photos.imply("Taxon {n}", "Taxon {n / 10}") }
+  photos.tag(1, ["Taxon 99999"])
+  for n in 0..100_000 { expect photos.rename_tag("Taxon {n}", "taxon {n}") }
+  expect photos.implications().size == 99_999
+  expect photos.tags(1)
+    == ["taxon 0", "taxon 9", "taxon 99", "taxon 999", "taxon 9999", "taxon 99999"]
+}
