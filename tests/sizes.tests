@@ -284,3 +284,27 @@ test "every tag of a large taxonomy can be renamed" {
   expect photos.tags(1)
     == ["taxon 0", "taxon 9", "taxon 99", "taxon 999", "taxon 9999", "taxon 99999"]
 }
+
+type Hierarchy = tree | chain | all_to_one | one_to_all | pairs
+
+test "a rename costs no more than its own implications, in any shape and for any new name" {
+  var photos = Collection<Int>.new()
+  hierarchy = each(Hierarchy.all)
+  for n in 1..50_000 {
+    match hierarchy {
+      :tree => photos.imply("{n}", "{n / 2}")
+      :chain => photos.imply("{n}", "{n - 1}")
+      :all_to_one => photos.imply("{n}", "0")
+      :one_to_all => photos.imply("0", "{n}")
+      :pairs => photos.imply("{n - 1}", "other {n}")
+    }
+  }
+
+  is_merge = each(false, true)
+  for n in 0..49_999 {
+    expect not photos.rename_tag("unused", "{n}") and photos.rename_tag("{n}", "{n}")
+    expect photos.rename_tag("{n}", if is_merge { "merged" } else { "new {n}" })
+  }
+
+  expect is_merge or photos.implications().size == 49_999
+}
