@@ -181,6 +181,6 @@ A new rule looks only at the items that have its tags, and a repeated one looks 
 
 An edit, a preview or an undo looks only at its own items, once any query has found them. An edit follows the implications of each of their direct tags separately, so an item with 10,000 direct tags that all lie on one chain takes 3 s.
 
-A rename looks at the items that have the old name. It looks at those that have the new name only if the old one brings it a further implied tag or a further family. It also looks once or twice at each tag that implies others, so with a million such tags, even a small rename takes 35 ms.
+A rename looks at the items that have the old name. It looks at those that have the new name only if the old one brings it a further implied tag or a further family. Other tags' implications don't slow it, so renaming all 100,000 tags of a taxonomy takes 0.1 s.
 
 bench/main.stet files a million photos with 8 tags each in about 3 s and 1.3 GB. A search that finds a thousand then takes 1 ms with its counts, and one that finds them all takes 0.4 s. Moving 200,000 of them to another tag takes 0.7 s, and so does undoing that. For ten keys, each takes under 0.1 ms. Renaming a tag that ten of them have takes 0.1 ms, and one that they all have takes 2.5 s.

@@ -2,11 +2,11 @@
 
 part proofs/implications
 
+import ./links { Links }
 import ./names { has_renamed_tags }
-import ./relation { Relation }
 
 // Links each tag to those that it implies directly. The links may form cycles.
-pub type Implications = Relation<Text>
+pub type Implications = Links
 
 // Returns the given tags, and all those that they lead to by any number of implications.
 pub fn closure(implications: Implications, direct: [Text]) -> Set<Text> {
@@ -81,24 +81,8 @@ pub fn rename(edit implications: Implications, old_name: Text, new_name: Text) {
 
   implications.remove(old_name, new_name)
   implications.remove(new_name, old_name)
-  implications.rename(old_name, new_name)
-  spec halfway = implications
-  implying = implications.names_with(old_name)
-  for at, tag in implying {
-    invariant every from: Text {
-      every to: Text {
-        implications.has(from, to)
-          == if implying[..at].has(from) {
-            to == new_name or (to != old_name and halfway.has(from, to))
-          } else {
-            halfway.has(from, to)
-          }
-      }
-    }
-
-    implications.remove(tag, old_name)
-    implications.add(tag, new_name)
-  }
+  implications.rename_source(old_name, new_name)
+  implications.rename_target(old_name, new_name)
 }
 
 // Whether `tags` has just the tags that the direct ones support.

@@ -19,6 +19,13 @@ pub fn Links.has(self, from: Str, to: Text) -> Bool { @forward.has(from, to) }
 
 pub fn Links.has_links(self, from: Str) -> Bool { @forward.has_links(from) }
 
+// Returns whether a name is at either end of any link.
+pub fn Links.mentions(self, name: Text) -> Bool {
+  claim result == any other: Text { @has(name, other) or @has(other, name) }
+
+  @forward.has_links(name) or @backward.has_links(name)
+}
+
 // Returns the names that this one is linked to, or none if there are none.
 pub fn Links.get(self, from: Str) -> read Set<Text>? { @forward.get(from) }
 
@@ -50,6 +57,20 @@ pub fn Links.rename_source(edit self, old_name: Text, new_name: Text) {
 
   if @forward.get(old_name) is some(targets) { @backward.replace(targets, old_name, new_name) }
   @forward.rename(old_name, new_name)
+}
+
+// Moves the links to a name to another name, which keeps any of its own.
+pub fn Links.rename_target(edit self, old_name: Text, new_name: Text) {
+  claim every from: Text {
+    every to: Text {
+      @has(from, to)
+        == ((to != old_name and (old self).has(from, to))
+          or (to == new_name and (old self).has(from, old_name)))
+    }
+  }
+
+  if @backward.get(old_name) is some(sources) { @forward.replace(sources, old_name, new_name) }
+  @backward.rename(old_name, new_name)
 }
 
 pub spec fn Links.is_after_adding(self, before: Links, from: Text, to: Text) -> Bool {

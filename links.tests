@@ -1,5 +1,10 @@
 type Name = a | b | c
-type Step = add(Name, Name) | remove(Name, Name) | rename_source(Name, Name)
+
+type Step =
+  | add(Name, Name)
+  | remove(Name, Name)
+  | rename_source(Name, Name)
+  | rename_target(Name, Name)
 
 test "the links are the same from either end" (steps: List<Step>) {
   var links = Links.new(), model = Set<(Name, Name)>()
@@ -13,6 +18,10 @@ test "the links are the same from either end" (steps: List<Step>) {
       :rename_source(one, other) => {
         links.rename_source(one.name, other.name)
         model = Set.of(model.map(((from, to)) => (if from == one { other } else { from }, to)))
+      }
+      :rename_target(one, other) => {
+        links.rename_target(one.name, other.name)
+        model = Set.of(model.map(((from, to)) => (from, if to == one { other } else { to })))
       }
     }
 

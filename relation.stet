@@ -72,18 +72,6 @@ pub fn Relation.replace(edit self, names: Set<Text>, old_value: read V, new_valu
   }
 }
 
-// Returns the names that are linked to a value. It looks at every name.
-pub fn Relation.names_with(self, value: read V) -> List<Text> {
-  claim every name: Text { result.has(name) == @has(name, value) }
-
-  var names = List<Text>()
-  for name, values in @links {
-    if values.has(value) { names.push(name) }
-  }
-
-  names
-}
-
 // Returns every link, in no particular order.
 pub fn Relation.pairs(self) -> List<(Text, V)> {
   claim every name: Text {

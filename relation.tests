@@ -12,7 +12,6 @@ test "a name is dropped with its last link" {
 test "a renamed name's links join those of the new name" {
   var relation = Relation<Int>.new()
   for (name, value) in [("a", 1), ("a", 2), ("b", 2), ("b", 3)] { relation.add(name, value) }
-  expect relation.names_with(2).sorted() == ["a", "b"]
   relation.rename("a", "b")
   relation.rename("unused", "c")
   expect relation.pairs().sorted() == [("b", 1), ("b", 2), ("b", 3)]

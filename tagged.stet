@@ -510,10 +510,7 @@ fn Collection.tags_afresh(self, item: Item) -> Set<Text> { closure(@implied, ite
 fn Collection.is_in_use(self, tag: Text) -> Bool {
   claim result == @mentions(tag)
 
-  @items.any_has_tag(tag)
-    or @families.has_links(tag)
-    or @implied.has_links(tag)
-    or not @implied.names_with(tag).is_empty()
+  @items.any_has_tag(tag) or @families.has_links(tag) or @implied.mentions(tag)
 }
 
 // Returns the keys of the items that a rename could change or be refused for, in ascending order.
@@ -564,7 +561,9 @@ inline fn Collection.refuse_rename_clashes(self, keys: [K], old_name: Text, new_
     }
   }
 
-  // An item that has either name gains what the other one implies.
+  // An item that has either name gains what the other one implies. That may be many tags, so
+  // they're only worked out if there's such an item.
+  if keys.is_empty() { return }
   gained = closure(@implied, [old_name, new_name])
   for at, key in keys {
     invariant if is_ready {
