@@ -96,13 +96,32 @@ pub fn find_outdated<K: Key>(report: Report<K>, renames: Renames) -> Text? {
 
   var least: Text? = none
   for _, change in report {
-    for tag in change.lost + change.gained {
-      if not change.stamp.is_before_rename(renames.latest(tag)) { continue }
-      if least is not some(other) or tag < other { least = tag }
+    invariant if least is some(found) {
+      any _, each in report { is_outdated(each, renames, found) }
     }
+
+    invariant every done, each in report {
+      every tag: Text {
+        if not _rest.has(done) and is_outdated(each, renames, tag) {
+          least is some(found) and found <= tag
+        }
+      }
+    }
+
+    tag = change.least_outdated(renames) else continue
+    if least is not some(other) or tag < other { least = tag }
   }
 
   least
+}
+
+fn Change.least_outdated(self, renames: Renames) -> Text? {
+  claim if result is some(least) { is_outdated(self, renames, least) }
+  claim every tag: Text {
+    if is_outdated(self, renames, tag) { result is some(least) and least <= tag }
+  }
+
+  (@lost + @gained).filter(tag => @stamp.is_before_rename(renames.latest(tag))).min()
 }
 
 // Returns an item's direct tags after this change, each once.
@@ -115,6 +134,10 @@ internal fn Change.applied_to(self, direct: [Text]) -> List<Text> {
 
   lost = Set.of(@lost)
   Set.of(direct.filter(tag => not lost.has(tag)) + @gained).into_list()
+}
+
+pub spec fn is_stamped<K: Key>(report: Report<K>, stamp: Stamp) -> Bool {
+  every _, change in report { identical(change.stamp, stamp) }
 }
 
 // Whether a change lists a tag that a later rename has had as either name.

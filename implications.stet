@@ -55,18 +55,55 @@ pub fn closure(implications: Implications, direct: [Text]) -> Set<Text> {
 // Returns the tags that an item would gain along with `first`. It stops at those that the item has,
 // since it has all that they lead to.
 pub fn closure_beyond(implications: Implications, held: Set<Text>, first: Text) -> Set<Text> {
+  claim if is_closed(implications, held) {
+    every tag: Text {
+      result.has(tag) == (is_supported(implications, [first], tag) and not held.has(tag))
+    }
+  }
+
   var gained = Set<Text>(), followed = 0
   if not held.has(first) { gained.add(first) }
+  proof support_is_closed(implications, [first])
   while followed < gained.size {
     decreases Size.largest() - followed
 
+    invariant 0 <= followed <= gained.size and (held.has(first) or gained.has(first))
+    invariant every each in gained {
+      is_supported(implications, [first], each) and not held.has(each)
+    }
+
+    invariant every at in 0..followed {
+      every to: Text {
+        if implications.has(gained.key_at(at), to) { held.has(to) or gained.has(to) }
+      }
+    }
+
+    spec earlier = gained
     if implications.get(gained.key_at(followed)) is some(implied) {
       for next in implied {
+        invariant earlier.size <= gained.size
+        invariant every at in 0..earlier.size { gained.key_at(at) == earlier.key_at(at) }
+        invariant every each: Text {
+          gained.has(each)
+            == (earlier.has(each)
+              or (implied.has(each) and not _rest.has(each) and not held.has(each)))
+        }
+
         if not held.has(next) { gained.add(next) }
       }
     }
 
     followed += 1
+  }
+
+  prove every steps: Steps {
+    every tag: Text {
+      if is_closed(implications, held) and is_within(implications, [first], tag, steps) {
+        held.has(tag) or gained.has(tag)
+      }
+    }
+  } by {
+    closed_pair_has_all_within(implications, first, held, gained, steps)
   }
 
   gained

@@ -1,7 +1,7 @@
 // The items and their index, which only change together.
 
 import ./edits { Change, Report, Selection }
-import ./implications { Implications, closure, closure_beyond, is_closure }
+import ./implications { Implications, closure, closure_beyond, is_closed, is_closure, is_supported }
 import ./index { Index, add_tags, candidates, reindex }
 import ./names { has_renamed_tags, renamed_tags }
 import ./query { Query }
@@ -86,7 +86,13 @@ pub fn Items.remove(edit self, key: K) -> Bool {
 
 // Gives these items an implied tag and all that it leads to, without going through their own.
 pub inline fn Items.add_implied(edit self, implications: Implications, keys: [K], implied: Text) {
-  for key in keys {
+  claim if keys.all_distinct(key => key) { @has_gained(old self, implications, keys, implied) }
+
+  for at, key in keys {
+    invariant if keys.all_distinct(each => each) {
+      @has_gained(old self, implications, keys[..at], implied)
+    }
+
     invariant @has_same_removals(old self)
 
     edit item = item_in(edit @by_key, key)
@@ -196,7 +202,7 @@ pub fn Items.keys_lacking(self, tag: Str, lacked: Str) -> List<K> {
   }
 
   claim every i in 0..result.size {
-    every j in 0..i { result[j] <= result[i] }
+    every j in 0..i { result[j] < result[i] }
   }
 
   keys = @index.get(tag) else return []
@@ -263,14 +269,25 @@ pub spec fn Items.has_same_removals(self, before: Items<K>) -> Bool {
     and every key: K { @removals_before(key) == before.removals_before(key) }
 }
 
-// Whether these keys' items have gained these tags, and nothing else has changed since `before`.
-pub spec fn Items.has_gained(self, before: Items<K>, keys: [K], gained: Set<Text>) -> Bool {
+// Whether these keys' items have gained all that `implied` leads to, and nothing else has changed
+// since `before`.
+pub spec fn Items.has_gained(
+  self,
+  before: Items<K>,
+  implications: Implications,
+  keys: [K],
+  implied: Text,
+) -> Bool {
   every key: K {
     if keys.has(key) {
       @by_key.get(key) is some(item)
         and before.by_key.get(key) is some(was)
         and item.direct == was.direct
-        and every tag: Text { item.tags.has(tag) == (was.tags.has(tag) or gained.has(tag)) }
+        and if is_closed(implications, was.tags) {
+          every tag: Text {
+            item.tags.has(tag) == (was.tags.has(tag) or is_supported(implications, [implied], tag))
+          }
+        }
     } else {
       identical(@by_key.get(key), before.by_key.get(key))
     }

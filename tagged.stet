@@ -12,18 +12,16 @@ part proofs/tagged
 must only panic explicitly
 must terminate
 
+import ./clashes { check_family, check_implication, check_merge }
 import ./edits {
-  detached_among, find_change, find_outdated, is_detached, is_difference, is_outdated,
+  detached_among, find_change, find_outdated, is_detached, is_difference, is_outdated, is_stamped,
 }
 import ./families {
-  Clash, Families, excludes, find_clash, find_clash_on_joining, find_clash_on_merging,
-  is_consistent, is_consistent_with, has_one_at_most, is_consistent_after_rename,
-  is_member_after_rename, has_rival_on_joining, may_exclude,
+  Clash, Families, excludes, find_clash, is_consistent, is_consistent_with, has_one_at_most,
+  is_consistent_after_rename, is_member_after_rename,
 }
 import ./found
-import ./implications as implying {
-  Implications, closure, closure_beyond, is_closure, is_supported,
-}
+import ./implications as implying { Implications, closure, is_closure, is_supported }
 import ./items { Item, Items }
 import ./names { has_renamed_tags }
 import ./query
@@ -52,6 +50,10 @@ pub type Collection<K: Key + Ordered + Copy + Owned> {
 
   // A tag that's attached twice is kept once.
   claim every _, item in @items.by_key { item.direct.all_distinct(tag => tag) }
+
+  // Only a rename puts a report out of date, and only a removal makes an undo pass over an item.
+  claim every pub method except [rename_tag] { identical(@renames, old @renames) }
+  claim every pub method except [remove] { @items.has_same_removals(old @items) }
 
 // Why a change was refused: `item` would have had both `first` and `second`, which are in `family`.
 pub data Conflict<K> { item: K, family: Text, first: Text, second: Text }
@@ -253,6 +255,8 @@ pub fn Collection.edit_items(
     before.is_report(result, key => before.direct_after_edit(selection, request, key))
   }
 
+  claim if succeeds { is_stamped(result, before.stamp()) }
+
   claim if fails { identical(self, before) }
   claim if fails Refusal(refusal) {
     before.is_refusal(refusal, key => before.direct_after_edit(selection, request, key))
@@ -271,6 +275,7 @@ pub fn Collection.preview(self, selection: Selection<K>, request: Edit) -> Repor
     @is_report(result, key => @direct_after_edit(selection, request, key))
   }
 
+  claim if succeeds { is_stamped(result, @stamp()) }
   claim if succeeds {
     every key, _ in result { @is_clash_free(@direct_after(result, key)) }
   }
@@ -299,6 +304,8 @@ pub fn Collection.undo(edit self, report: Report<K>) -> ignorable Report<K>
   claim if succeeds {
     before.is_report(result, key => before.direct_after_undo(report, key))
   }
+
+  claim if succeeds { is_stamped(result, before.stamp()) }
 
   claim if fails { identical(self, before) }
   claim if fails Refusal(refusal) {
@@ -341,9 +348,11 @@ pub fn Collection.imply(edit self, tag: Text, implied: Text) fails Conflict<K> {
 
   if @implied.has(tag, implied) { return }
   affected = @items.keys_lacking(tag, implied)
+  proof held_tag_brings_nothing(self, implied)
   @refuse_implied_clashes(affected, implied)
   @items.add_implied(@implied, affected, implied)
   @implied.add(tag, implied)
+  proof implied_items_are_as_foreseen(old self, @items, @implied, affected, tag, implied)
 }
 
 // Withdraws an implication, and returns whether it had been declared. Items lose the tags that they
@@ -419,8 +428,15 @@ pub fn Collection.exclude(edit self, family: Text, tags: [Text]) fails Conflict<
       }
 
       item = @items.item(key)
-      if not has_rival_on_joining(@families, family, joining, tag, item.tags) { continue }
-      found = find_clash_on_joining(@families, family, joining, @tags_afresh(item))
+      prove is_closure(@implied, item.direct, item.tags) and item.tags.has(tag)
+      prove joining.has(tag) and not @families.has(tag, family)
+      found = check_family(@implied, @families, item, family, joining, tag)
+      prove if found is some(clash) {
+        every each in [clash.first, clash.second] {
+          @has_tag(key, each) and (tags.has(each) or @families.has(each, family))
+        }
+      }
+
       if found is some(clash) { fail conflict(key, clash) }
     }
   }
@@ -461,7 +477,10 @@ pub fn Collection.rename_tag(edit self, old_name: Text, new_name: Text) -> ignor
 
   claim if succeeds and old_name != new_name and before.mentions(old_name) {
     @is_after_rename(before, old_name, new_name)
-      and @renames.is_after_recording(before.renames, old_name, new_name)
+  }
+
+  claim if succeeds and old_name != new_name and before.mentions(old_name) {
+    @renames.is_after_recording(before.renames, old_name, new_name)
   }
 
   claim if fails { identical(self, before) }
@@ -478,33 +497,40 @@ pub fn Collection.rename_tag(edit self, old_name: Text, new_name: Text) -> ignor
   affected = @affected_by_rename(old_name, new_name)
   proof unaffected_items_keep_their_tags(before, affected, old_name, new_name)
   @refuse_rename_clashes(affected, old_name, new_name)
+  prove every key: K { before.has_room_for_rename(key, old_name, new_name) }
   implying.rename(edit @implied, old_name, new_name)
   @families.rename_source(old_name, new_name)
   @renames.record(old_name, new_name)
   @items.rename(@implied, affected, old_name, new_name)
   proof renamed_items_are_as_foreseen(before, @items, @implied, affected, old_name, new_name)
+  proof renamed_items_have_no_clash(before, @items, @families, old_name, new_name)
   true
 }
 
 // Fails for the first of these items that would have two tags of one family if it gained this one.
 inline fn Collection.refuse_implied_clashes(self, keys: [K], implied: Text) fails Conflict<K> {
+  claim if succeeds {
+    every key in keys { @has_room_for(key, implied) }
+  }
+
+  claim if fails Conflict(refusal) {
+    @is_clash_on_adding(refusal, [implied]) and any at in 0..keys.size {
+      keys[at] == refusal.item and every done in keys[..at] { @has_room_for(done, implied) }
+    }
+  }
+
   // `implied` may lead to many tags, so they're only worked out if an item would gain them.
   if keys.is_empty() { return }
   reached = closure(@implied, [implied])
   if not reached.any(tag => @families.has_links(tag)) { return }
   is_possible = find_clash(@families, reached) is none
-  for key in keys {
-    item = @items.item(key)
-    gained = closure_beyond(@implied, item.tags, implied)
-    if is_possible and not may_exclude(@families, item.tags, gained) { continue }
-    tags = @tags_afresh(item).union(reached)
-    if find_clash(@families, tags) is some(clash) { fail conflict(key, clash) }
+  for at, key in keys {
+    invariant every done in keys[..at] { @has_room_for(done, implied) }
+
+    found = check_implication(@implied, @families, @items.item(key), implied, reached, is_possible)
+    if found is some(clash) { fail conflict(key, clash) }
   }
 }
-
-// Returns an item's tags in an order that doesn't depend on whether it came before the implications
-// or after. That order decides which of several clashes a Conflict names.
-fn Collection.tags_afresh(self, item: Item) -> Set<Text> { closure(@implied, item.direct) }
 
 // Returns whether a tag is on any item or in any rule.
 fn Collection.is_in_use(self, tag: Text) -> Bool {
@@ -565,23 +591,23 @@ inline fn Collection.refuse_rename_clashes(self, keys: [K], old_name: Text, new_
   // they're only worked out if there's such an item.
   if keys.is_empty() { return }
   gained = closure(@implied, [old_name, new_name])
+  proof implying.support_is_closed(@implied, [old_name, new_name])
   for at, key in keys {
     invariant if is_ready {
       every done in keys[..at] { @has_room_for_rename(done, old_name, new_name) }
     }
 
-    tags = @items.item(key).tags.union(gained)
+    item = @items.item(key)
 
     // Without this, the search for a proof is slow.
     prove if is_ready {
-      tags.has(old_name) and tags.has(new_name) and every tag: Text {
-        @has_tag_after_rename(key, old_name, new_name, tag) == (tag != old_name and tags.has(tag))
+      gained.has(old_name) and gained.has(new_name) and every tag: Text {
+        @has_tag_after_rename(key, old_name, new_name, tag)
+          == (tag != old_name and (item.tags.has(tag) or gained.has(tag)))
       }
     }
 
-    if find_clash_on_merging(@families, old_name, new_name, tags) is none { continue }
-    afresh = @tags_afresh(@items.item(key)).union(gained)
-    found = find_clash_on_merging(@families, old_name, new_name, afresh)
+    found = check_merge(@implied, @families, item, old_name, new_name, gained)
     if found is some(clash) { fail conflict(key, clash) }
   }
 }
@@ -589,6 +615,7 @@ inline fn Collection.refuse_rename_clashes(self, keys: [K], old_name: Text, new_
 // Returns the changes that an edit asks for, whether or not they clash.
 fn Collection.changes_for(self, selection: Selection<K>, request: Edit) -> Report<K> {
   claim @is_report(result, key => @direct_after_edit(selection, request, key))
+  claim is_stamped(result, @stamp())
 
   keys = @items.selected(selection)
   detached = detached_among(@implied, @families, request, @items.direct_tags_of(keys))
@@ -596,6 +623,7 @@ fn Collection.changes_for(self, selection: Selection<K>, request: Edit) -> Repor
   var report = Report<K>()
   for at, key in keys {
     invariant is_ascending(report)
+    invariant is_stamped(report, @stamp())
     invariant every done, _ in report { keys[..at].has(done) }
     invariant every done in keys[..at] {
       is_difference(
@@ -620,6 +648,7 @@ fn Collection.changes_for(self, selection: Selection<K>, request: Edit) -> Repor
 // Returns the changes that undoing a report asks for, whether or not they clash.
 fn Collection.reversal_of(self, report: Report<K>) -> Report<K> {
   claim @is_report(result, key => @direct_after_undo(report, key))
+  claim is_stamped(result, @stamp())
 
   entries = report.entry_list().sorted_by(entry => entry.key)
   prove entries.strictly_sorted((a, b) => a.key < b.key)
@@ -631,6 +660,7 @@ fn Collection.reversal_of(self, report: Report<K>) -> Report<K> {
   var reversal = Report<K>()
   for at, entry in entries {
     invariant is_ascending(reversal)
+    invariant is_stamped(reversal, @stamp())
     invariant every key, _ in reversal {
       @has(key) and any done in entries[..at] { done.key == key }
     }

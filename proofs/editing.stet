@@ -60,6 +60,7 @@ fn edit_and_undo<K: Key + Ordered + Copy + Owned>(
   }
 
   report = collection.edit_items(selection, request) catch _ { return }
+  proof fresh_report_is_good(collection, report)
   prove every key: K {
     every tag: Text {
       collection.direct_after_undo(report, key).has(tag) == before.has_direct_tag(key, tag)

@@ -1,7 +1,7 @@
 part of implications
 
 // Whether following an implication never leads out of these tags.
-spec fn is_closed(implications: Implications, tags: Set<Text>) -> Bool {
+pub spec fn is_closed(implications: Implications, tags: Set<Text>) -> Bool {
   every from: Text {
     every to: Text {
       if tags.has(from) and implications.has(from, to) { tags.has(to) }
@@ -50,6 +50,34 @@ proof fn closed_set_has_all_within(
 
   if steps.count > 0 {
     closed_set_has_all_within(implications, direct, tags, Steps { count: steps.count - 1 })
+  }
+}
+
+// Two sets have all that a tag leads to, if one has the tag and no implication leads out of both.
+proof fn closed_pair_has_all_within(
+  implications: Implications,
+  first: Text,
+  held: Set<Text>,
+  gained: Set<Text>,
+  steps: Steps,
+) {
+  require held.has(first) or gained.has(first)
+  require every from: Text {
+    every to: Text {
+      if (held.has(from) or gained.has(from)) and implications.has(from, to) {
+        held.has(to) or gained.has(to)
+      }
+    }
+  }
+
+  claim every tag: Text {
+    if is_within(implications, [first], tag, steps) { held.has(tag) or gained.has(tag) }
+  }
+
+  decreases max(steps.count, 0)
+
+  if steps.count > 0 {
+    closed_pair_has_all_within(implications, first, held, gained, Steps { count: steps.count - 1 })
   }
 }
 
@@ -172,21 +200,24 @@ pub proof fn less_supports_less(
   support_carries_over(fewer, kept, implications, direct)
 }
 
-// A new implication gives an item nothing but what `implied` already led to.
-pub proof fn gains_are_bounded(
+// A new implication gives an item that has `tag` just what `implied` already led to.
+pub proof fn gains_are_exact(
   before: Implications,
   after: Implications,
   tag: Text,
   implied: Text,
   direct: [Text],
 ) {
-  require after.is_after_adding(before, tag, implied)
+  require after.is_after_adding(before, tag, implied), after.has(tag, implied)
+  require is_supported(before, direct, tag)
   claim every each: Text {
-    if is_supported(after, direct, each) {
-      is_supported(before, direct, each) or is_supported(before, [implied], each)
-    }
+    is_supported(after, direct, each)
+      == (is_supported(before, direct, each) or is_supported(before, [implied], each))
   }
 
+  less_supports_less(before, direct, after, direct)
+  support_passes_on(after, direct, tag, implied)
+  support_carries_over(before, [implied], after, direct)
   prove every steps: Steps {
     every each: Text {
       if is_within(after, direct, each, steps) {
@@ -437,44 +468,50 @@ proof fn chain_survives_rename(
   }
 }
 
-// A tag that implies nothing brings only itself to an item that has the other tags.
-pub proof fn leaf_adds_only_itself(
+// A tag brings only itself to an item that has the other tags, and all the others that it implies.
+pub proof fn adds_only_itself(
   implications: Implications,
   direct: [Text],
   added: [Text],
-  leaf: Text,
+  extra: Text,
 ) {
-  require every tag in added { tag == leaf or is_supported(implications, direct, tag) }
-  require every to: Text { not implications.has(leaf, to) }
+  require every tag in added { tag == extra or is_supported(implications, direct, tag) }
+  require every to: Text {
+    if implications.has(extra, to) { to == extra or is_supported(implications, direct, to) }
+  }
+
   claim every tag: Text {
     if is_supported(implications, added, tag) {
-      tag == leaf or is_supported(implications, direct, tag)
+      tag == extra or is_supported(implications, direct, tag)
     }
   }
 
   prove every steps: Steps {
     every tag: Text {
       if is_within(implications, added, tag, steps) {
-        tag == leaf or is_supported(implications, direct, tag)
+        tag == extra or is_supported(implications, direct, tag)
       }
     }
   } by {
-    chain_ends_at_leaf(implications, direct, added, leaf, steps)
+    chain_adds_only_itself(implications, direct, added, extra, steps)
   }
 }
 
-proof fn chain_ends_at_leaf(
+proof fn chain_adds_only_itself(
   implications: Implications,
   direct: [Text],
   added: [Text],
-  leaf: Text,
+  extra: Text,
   steps: Steps,
 ) {
-  require every tag in added { tag == leaf or is_supported(implications, direct, tag) }
-  require every to: Text { not implications.has(leaf, to) }
+  require every tag in added { tag == extra or is_supported(implications, direct, tag) }
+  require every to: Text {
+    if implications.has(extra, to) { to == extra or is_supported(implications, direct, to) }
+  }
+
   claim every tag: Text {
     if is_within(implications, added, tag, steps) {
-      tag == leaf or is_supported(implications, direct, tag)
+      tag == extra or is_supported(implications, direct, tag)
     }
   }
 
@@ -482,6 +519,6 @@ proof fn chain_ends_at_leaf(
 
   support_is_closed(implications, direct)
   if steps.count > 0 {
-    chain_ends_at_leaf(implications, direct, added, leaf, Steps { count: steps.count - 1 })
+    chain_adds_only_itself(implications, direct, added, extra, Steps { count: steps.count - 1 })
   }
 }

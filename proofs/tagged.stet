@@ -205,6 +205,21 @@ pub proof fn detached_tag_would_clash<K: Key + Ordered + Copy + Owned>(
   implying.less_supports_less(rules, request.move_to, rules, [tag] + request.move_to)
 }
 
+// Whether a report has the stamps of one that's given now.
+pub spec fn Collection.is_fresh(self, report: Report<K>) -> Bool { is_stamped(report, @stamp()) }
+
+// Nothing has happened since a fresh report.
+pub proof fn fresh_report_is_good<K: Key + Ordered + Copy + Owned>(
+  collection: Collection<K>,
+  report: Report<K>,
+) {
+  require collection.is_fresh(report)
+  claim every tag: Text { not collection.is_out_of_date(report, tag) }
+  claim every key, change in report {
+    not change.stamp.is_before_removal(collection.items.removals_before(key))
+  }
+}
+
 // Direct tags that an item has, in any order, are free of clashes.
 pub proof fn own_tags_are_clash_free<K: Key + Ordered + Copy + Owned>(
   collection: Collection<K>,
@@ -220,6 +235,60 @@ pub proof fn own_tags_are_clash_free<K: Key + Ordered + Copy + Owned>(
     collection.implied,
     collection.direct_list(key),
   )
+}
+
+// An item that has a tag already has all that it leads to, and so has room for it.
+proof fn held_tag_brings_nothing<K: Key + Ordered + Copy + Owned>(
+  collection: Collection<K>,
+  held: Text,
+) {
+  claim every key: K {
+    if collection.has_tag(key, held) {
+      collection.has_room_for(key, held) and every tag: Text {
+        if is_supported(collection.implied, [held], tag) { collection.has_tag(key, tag) }
+      }
+    }
+  } by {
+    if collection.has_tag(key, held) {
+      rules = collection.implied
+      implying.support_carries_over(rules, [held], rules, collection.items.by_key[key].direct)
+    }
+  }
+}
+
+// After a new implication, each item has just the tags that are now supported, and no clash.
+proof fn implied_items_are_as_foreseen<K: Key + Ordered + Copy + Owned>(
+  before: Collection<K>,
+  items: Items<K>,
+  rules: Implications,
+  affected: [K],
+  tag: Text,
+  implied: Text,
+) {
+  require rules.is_after_adding(before.implied, tag, implied), rules.has(tag, implied)
+  require items.has_gained(before.items, before.implied, affected, implied)
+  require every key in affected { before.has_room_for(key, implied) }
+  require every key: K {
+    affected.has(key) == (before.has_tag(key, tag) and not before.has_tag(key, implied))
+  }
+
+  claim every key, item in items.by_key {
+    is_closure(rules, item.direct, item.tags) and is_consistent(before.families, item.tags)
+  } by {
+    was = before.items.by_key[key]
+    implying.support_is_closed(before.implied, was.direct)
+    if was.tags.has(tag) {
+      held_tag_brings_nothing(before, implied)
+      prove every each: Text {
+        item.tags.has(each) == (was.tags.has(each) or is_supported(before.implied, [implied], each))
+      }
+
+      prove before.has_room_for(key, implied)
+      implying.gains_are_exact(before.implied, rules, tag, implied, item.direct)
+    } else {
+      implying.unreached_change_is_harmless(before.implied, rules, tag, item.direct, item.tags)
+    }
+  }
 }
 
 // An item that a rename passes over would keep its tags, and have no clash.
@@ -242,7 +311,8 @@ proof fn unaffected_items_keep_their_tags<K: Key + Ordered + Copy + Owned>(
     }
   } by {
     if not affected.has(key) and collection.has_tag(key, new_name) {
-      implying.leaf_adds_only_itself(
+      held_tag_brings_nothing(collection, new_name)
+      implying.adds_only_itself(
         collection.implied,
         collection.items.by_key[key].direct,
         [old_name, new_name],
@@ -295,6 +365,33 @@ proof fn renamed_items_are_as_foreseen<K: Key + Ordered + Copy + Owned>(
 
     unaffected_items_keep_their_tags(before, affected, old_name, new_name)
   }
+
+  // The same, for keys with no item too.
+  claim every key: K { items.by_key.has(key) == before.has(key) }
+  claim every key: K {
+    every tag: Text {
+      items.has_tag(key, tag) == before.has_tag_after_rename(key, old_name, new_name, tag)
+    }
+  }
+}
+
+// Items that had room for a rename have no clash after it.
+proof fn renamed_items_have_no_clash<K: Key + Ordered + Copy + Owned>(
+  before: Collection<K>,
+  items: Items<K>,
+  families: Families,
+  old_name: Text,
+  new_name: Text,
+) {
+  require old_name != new_name, families.is_after_renaming(before.families, old_name, new_name)
+  require every key: K { before.has_room_for_rename(key, old_name, new_name) }
+  require every key, item in items.by_key {
+    every tag: Text {
+      item.tags.has(tag) == before.has_tag_after_rename(key, old_name, new_name, tag)
+    }
+  }
+
+  claim every _, item in items.by_key { is_consistent(families, item.tags) }
 }
 
 // Whether there are the same items as before, with each of two tags in the other's place.
@@ -329,7 +426,7 @@ pub proof fn unused_name_adds_nothing<K: Key + Ordered + Copy + Owned>(
     }
   } by {
     if collection.has_tag(key, old_name) {
-      implying.leaf_adds_only_itself(
+      implying.adds_only_itself(
         collection.implied,
         collection.items.by_key[key].direct,
         [old_name, new_name],
