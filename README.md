@@ -87,7 +87,7 @@ fn main() {
 |-|-|
 | `edit_items(selection, Edit { drop, move_to, attach })` | Edits the items of `:matching(query)` or `:keys(list)`, which are picked before anything changes. A repeated key counts once. |
 | `preview(selection, Edit { … })` | Gives the report or the refusal that the edit would, and changes nothing. |
-| `undo(report)` | Detaches the tags that each item gained and attaches those that it lost, at any later time and by the rules of that time. Other direct tags stay. Undoing its report is a redo. |
+| `undo(report)` | Detaches the tags that each item gained and attaches those that it lost, at any later time and by the rules of that time, unless the report is [out of date](#undoing-an-old-report). Other direct tags stay. Undoing its report is a redo. |
 
 None of them adds or removes an item, and a key with no item is passed over. You can leave out any of an Edit's lists, and their order and repeats make no difference.
 - `drop` detaches each direct tag that is one of these, or leads to one by implications.
@@ -96,7 +96,7 @@ None of them adds or removes an item, and a key with no item is passed over. You
 
 All detaching comes first, so an attached tag may bring back a dropped one. An attached tag becomes direct even if it was already implied.
 
-Each call returns a `Report`, which is a Map from keys to `Change { lost, gained }`. It has just the items whose direct tags changed, and its keys and tags are in ascending order. If any item would end with two exclusive tags, nothing changes, and the call fails with `Refusal { conflicts }`. That has one Conflict for each such item, in ascending order of keys.
+Each call returns a `Report`, which is a Map from keys to `Change { lost, gained, stamp }`. It has just the items whose direct tags changed, and its keys and tags are in ascending order. If any item would end with two exclusive tags, nothing changes, and the call fails with `Refusal { conflicts }`. That has one Conflict for each such item, in ascending order of keys.
 
 ## Renaming a tag
 This mends a misspelling, and then merges two names for one idea.
@@ -131,13 +131,32 @@ If the new name is in use too, the two become one tag, with the items and the ru
 The old name is then free, like any tag that was never used. Earlier reports that list either name can't be undone any more.
 
 ## Undoing an old report
-A report is *out of date* once a later rename has had, as its old or new name, a tag that the report lists as lost or gained for any item. Renaming back doesn't mend that, and a rename that's refused or changes nothing doesn't count. `undo` then changes nothing, and fails with `OutOfDate { tag }` for the least such tag. That comes before any clash, so catch both `OutOfDate(…)` and `Refusal(…)`.
+```stet
+import me/tagged { Collection, Edit, OutOfDate, Refusal }
+
+fn main() {
+  var photos = Collection<Int>.new()
+  photos.tag(1, ["outside"])
+  report = photos.edit_items(:keys([1]), Edit { attach: ["outdoors"] })
+  photos.rename_tag("outside", "outdoors")
+
+  _ = photos.undo(report) catch failure {
+    match failure {
+      OutOfDate(stale) => Console.print("too late for {stale.tag}")  // too late for outdoors
+      Refusal(refusal) => Console.print("{refusal}")
+    }
+  }
+}
+```
+
+A report is *out of date* once a later rename has had, as its old or new name, a tag that the report lists as lost or gained for any item. Renaming back doesn't mend that, and a rename that's refused or changes nothing doesn't count. `undo` then changes nothing, and fails with `OutOfDate { tag }` for the least such tag. That comes before any clash.
 
 An item that was removed since the report is passed over, even if its key is in use again. Retagging an item doesn't make it a new one.
 
 You can save a report, trim it or write one by hand, and undo it in a reloaded collection. But **renames and removals are only sure to be noticed by the collection that gave the report,** and only if each Change keeps its `stamp`.
 - JSON and bytes save the stamp with the Change. In a format of your own, write `"{change.stamp}"`, and read it with `Stamp.read(text)`.
 - A Change that you write as `Change { lost, gained }` has a blank stamp, and is undone as it stands. `==` ignores stamps.
+- A Stamp can't be a key, or be passed to another language inside a Map, and so nor can a Change. Use the stamp's text there.
 - A reloaded collection doesn't know what happened before it was loaded.
 - A stamp only counts renames and removals, and doesn't say whose they were. So if you take a report to another collection that has *earlier* ones of its own, that may refuse it or pass over its items. Set each `stamp` to `Stamp.blank()` first.
 
@@ -147,11 +166,13 @@ A collection remembers each name that a rename has had, for as long as it lasts,
 The proofs are checked for Int and Text keys. To rely on one for another type of key, put a claim on your own function that makes the call, as slow/own_keys.sh does.
 - An item has a tag exactly when it's direct, or a chain of implications leads to it from a direct tag.
 - No item ever has two tags of one family. So in a search for one of a family's tags, the others count 0.
-- A change is refused only if it would leave an item with two tags of one family, and then nothing changes. Each Conflict names such an item and its two tags. For an implication or a rename, it's the one with the least key.
+- Apart from the undo of an out-of-date report, a change is refused only if it would leave an item with two tags of one family, and then nothing changes. Each Conflict names such an item and its two tags. For an implication or a rename, it's the one with the least key.
 - An accepted change does what the tables say to the direct tags or the rules, and changes no other direct tag or rule.
 - An edit or an undo changes all of its items or none, and no other item and no rule. Its report says exactly what changed, in order. Its refusal lists every item that would have two tags of one family, once and in order.
 - An edit with no `drop` detaches only tags that an item couldn't have together with those of `move_to`. An edit with no `attach` is refused only if the tags of `move_to`, with what they imply, exclude each other.
 - A preview gives the very report or refusal that the edit would. Undoing an edit straight away is never refused, and gives back the same items, tags and rules.
+- Whatever calls come between an edit and its undo, the undo is refused if the report lists either name of a rename since, and it changes no item under a key that has been removed since. That holds for a collection's first 2^63 - 1 renames and as many removals. A preview's report and an undo's are stamped just as an edit's is.
+- An undo fails with `OutOfDate` exactly when a Change's stamp is from before a rename of one of its tags. It names the least such tag, comes before any clash, and changes nothing. Only a rename that changes something is recorded, and only `remove` counts as a removal.
 - A rename changes the direct tags and the rules just as described above, and says rightly whether the old name was in use.
 - Once a tag has another name, the old one is on no item and in no rule, and every item that had it has the new one. No item loses any other tag, and an item that had neither name gains no tag.
 - Renaming to an unused name is never refused. Searches then find the same items with the same counts, once you swap the two names in the query and the counts. Renaming back is never refused either, and gives back the same items, tags and rules.
@@ -167,8 +188,10 @@ The proofs are checked for Int and Text keys. To rely on one for another type of
 - The `panic` is for a key in the index that has no item. It's proved unreachable for Int and Text keys, so your function can `claim never panics`, as in test/strict_user.sh. But a release under `must not panic` still rejects it.
 
 ## What's only tested
-- The messages of a Conflict and a Refusal, and that the order of an edit's lists doesn't affect which of an item's clashes is named.
-- That narrow searches, edits by key, new rules and renames of rare tags don't look at every item, and that a rule is cheap if it's a repeat or no item has its tags. The times below were measured by hand.
+- The messages of a Conflict, a Refusal and an OutOfDate.
+- That which of an item's clashes is named doesn't depend on the order of an edit's lists, or on whether the item came before the implications.
+- That stamps can be saved and read back, and that a reloaded collection undoes a report as it stands.
+- That narrow searches, edits by key, new rules and renames of rare tags don't look at every item, that a rule is cheap if it's a repeat or no item has its tags, that a replay is quick in any order, and that other tags' implications don't slow a rename. The times below were measured by hand.
 - That the examples above print what they say, and can be released from a new project (test/new_user.sh).
 - That a program with no claims of its own can be released, for nine types of key (test/key_types.sh). slow/own_keys.sh releases one with claims, whose keys are records and hashes. It takes a few minutes, so run it by hand after changing a proof.
 

@@ -1,9 +1,9 @@
 // Laws that span several calls. The package's users can't import this file.
 
-part proofs/editing, proofs/renaming, proofs/replay
+part proofs/editing, proofs/renaming, proofs/replay, proofs/undoing
 
 import ./tagged {
-  Collection, Edit, Query, Refusal, Report, Selection, detached_tag_would_clash,
+  Collection, Edit, OutOfDate, Query, Refusal, Report, Selection, detached_tag_would_clash,
   move_leaves_no_clash, own_tags_are_clash_free, implied_is_in_whole, part_has_fewer_tags,
   part_supports_less, size_is_number_of_keys, new_name_is_kept, renaming_back_restores,
   unused_name_needs_no_change, swapped_query_matches_same, unused_name_adds_nothing,
@@ -114,6 +114,9 @@ fn make_call<K: Key + Ordered + Copy + Owned>(edit collection: Collection<K>, ca
   // Every call ends and none panics, however deep its query is.
   claim terminates
   claim never panics
+
+  // No call makes a collection forget a rename or a removal.
+  claim if call is not :new { collection.remembers(old collection) }
 
   match call {
     :new => collection = Collection<K>.new()

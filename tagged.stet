@@ -25,7 +25,7 @@ import ./implications as implying { Implications, closure, is_closure, is_suppor
 import ./items { Item, Items }
 import ./names { has_renamed_tags }
 import ./query
-import ./stamps { Renames }
+import ./stamps { Renames, one_more }
 
 pub type Query = query.Query
 pub type Found<K> = found.Found<K>
@@ -234,6 +234,7 @@ pub fn Collection.untag(edit self, key: K, tag: Text) -> ignorable Bool {
 pub fn Collection.remove(edit self, key: K) -> ignorable Bool {
   claim result == (old self).has(key)
   claim not @has(key) and @differs_only_at(old self, key)
+  claim @items.removals == if result { one_more(old @items.removals) } else { old @items.removals }
 
   @items.remove(key)
 }

@@ -208,6 +208,21 @@ pub proof fn detached_tag_would_clash<K: Key + Ordered + Copy + Owned>(
 // Whether a report has the stamps of one that's given now.
 pub spec fn Collection.is_fresh(self, report: Report<K>) -> Bool { is_stamped(report, @stamp()) }
 
+// Whether every rename and removal that `earlier` could notice, this can too.
+pub spec fn Collection.remembers(self, earlier: Collection<K>) -> Bool {
+  earlier.renames.count <= @renames.count
+    and earlier.items.removals <= @items.removals
+    and (every tag: Text { earlier.renames.latest(tag) <= @renames.latest(tag) })
+    and every key: K {
+      earlier.items.removals_before(key) <= @items.removals_before(key)
+    }
+}
+
+// Whether there have been fewer renames, and fewer removals, than an Int can count.
+pub spec fn Collection.has_room_to_count(self) -> Bool {
+  @renames.count < Int.max_value() and @items.removals < Int.max_value()
+}
+
 // Nothing has happened since a fresh report.
 pub proof fn fresh_report_is_good<K: Key + Ordered + Copy + Owned>(
   collection: Collection<K>,
