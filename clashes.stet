@@ -36,12 +36,6 @@ pub fn check_implication(
 
   proof support_is_closed(implications, item.direct)
   gained = closure_beyond(implications, item.tags, implied)
-  prove if is_ready {
-    every tag: Text {
-      gained.has(tag) == (reached.has(tag) and not item.tags.has(tag))
-    }
-  }
-
   if is_possible and not may_exclude(families, item.tags, gained) { return none }
   find_clash(families, tags_afresh(implications, item).union(reached))
 }

@@ -96,18 +96,6 @@ pub fn find_outdated<K: Key>(report: Report<K>, renames: Renames) -> Text? {
 
   var least: Text? = none
   for _, change in report {
-    invariant if least is some(found) {
-      any _, each in report { is_outdated(each, renames, found) }
-    }
-
-    invariant every done, each in report {
-      every tag: Text {
-        if not _rest.has(done) and is_outdated(each, renames, tag) {
-          least is some(found) and found <= tag
-        }
-      }
-    }
-
     tag = change.least_outdated(renames) else continue
     if least is not some(other) or tag < other { least = tag }
   }

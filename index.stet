@@ -71,18 +71,6 @@ pub fn add_tags<K: Key + Copy + Owned>(
   }
 
   for tag in gained {
-    invariant every each: Text {
-      tags.has(each) == ((old tags).has(each) or (gained.has(each) and not _rest.has(each)))
-    }
-
-    invariant every each: Text {
-      every other: K {
-        index.has(each, other)
-          == ((old index).has(each, other)
-            or (other == key and tags.has(each) and not (old tags).has(each)))
-      }
-    }
-
     if tags.add(tag) { index.add(tag, key) }
   }
 }

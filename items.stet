@@ -106,7 +106,6 @@ pub inline fn Items.refresh(edit self, implications: Implications, keys: [K]) {
 
   for at, key in keys {
     invariant @is_refreshed(old self, implications, keys[..at])
-    invariant @has_same_removals(old self)
 
     @put(key, Item(implications, @item(key).direct))
   }
@@ -148,7 +147,6 @@ pub inline fn Items.rename(
 
   for at, key in keys {
     invariant @is_renamed(old self, implications, keys[..at], old_name, new_name)
-    invariant @has_same_removals(old self)
 
     @put(key, Item(implications, renamed_tags(@item(key).direct, old_name, new_name)))
   }

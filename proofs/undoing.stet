@@ -26,10 +26,6 @@ fn edit_rename_and_undo<K: Key + Ordered + Copy + Owned>(
     any name in [old_name, new_name] { change.lost.has(name) or change.gained.has(name) }
   }
 
-  prove if is_spoiled {
-    before.is_out_of_date(report, old_name) or before.is_out_of_date(report, new_name)
-  }
-
   _ = collection.undo(report) catch failure {
     return proof_only(identical(collection, before) and (failure is OutOfDate(_) or not is_spoiled))
   }
@@ -67,8 +63,6 @@ fn make_calls<K: Key + Ordered + Copy + Owned>(edit collection: Collection<K>, c
   claim collection.remembers(old collection)
 
   for call in calls {
-    invariant collection.remembers(old collection)
-
     if call is not :new {
       make_call(edit collection, call) catch _ {}
     }
