@@ -34,6 +34,7 @@
 - If an item would have several clashes, which one is named can depend on the order in which its tags and the rules came, but never on the order of an edit's lists.
 - An undo treats a tag that was gained or lost as just that tag. It doesn't follow implications as a drop does, and pushes nothing aside as a move does.
 - A report can be undone twice.
+- Each Change is judged by its own stamp, so a report may join Changes from several.
 - A copy of a collection notices the same renames and removals as the original did when it was copied.
 - A rename to a name that's in use is refused if an item would then have two exclusive tags, even an item that never had the old name. Rule 2 outranks the merge.
 - Two tags of one family can be merged, since they're then one tag. A merge that makes a rule which no item could satisfy is accepted while no item breaks it.

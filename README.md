@@ -172,7 +172,7 @@ The proofs are checked for Int and Text keys. To rely on one for another type of
 - An edit with no `drop` detaches only tags that an item couldn't have together with those of `move_to`. An edit with no `attach` is refused only if the tags of `move_to`, with what they imply, exclude each other.
 - A preview gives the very report or refusal that the edit would. Undoing an edit straight away is never refused, and gives back the same items, tags and rules.
 - Whatever calls come between an edit and its undo, the undo is refused if the report lists either name of a rename since, and it changes no item under a key that has been removed since. That holds for a collection's first 2^63 - 1 renames and as many removals. A preview's report and an undo's are stamped just as an edit's is.
-- An undo fails with `OutOfDate` exactly when a Change's stamp is from before a rename of one of its tags. It names the least such tag, comes before any clash, and changes nothing. Only a rename that changes something is recorded, and only `remove` counts as a removal.
+- An undo fails with `OutOfDate` exactly when a Change's stamp is from before a rename of one of its tags. It names the least such tag, comes before any clash, and changes nothing. Only an accepted rename of a name in use to a different one is recorded, and only `remove` counts as a removal.
 - A rename changes the direct tags and the rules just as described above, and says rightly whether the old name was in use.
 - Once a tag has another name, the old one is on no item and in no rule, and every item that had it has the new one. No item loses any other tag, and an item that had neither name gains no tag.
 - Renaming to an unused name is never refused. Searches then find the same items with the same counts, once you swap the two names in the query and the counts. Renaming back is never refused either, and gives back the same items, tags and rules.
@@ -200,7 +200,7 @@ The tests also compare the package with a plain model, over generated histories,
 ## Speed
 A search looks at the items of its rarest required tag or alternatives, or at every item if it has none, as with a bare `:none_of`. It tests each of them against the query, part by part, so an `:any_of` of 10,000 tags that finds 10,000 items takes 0.4 s, and ten times as many of both take 44 s.
 
-A new rule looks only at the items that have its tags, and a repeated one looks at none. An implication adds only the tags that each item lacks, so declaring implications after you load the items takes about twice as long as before. To check a family, a new rule goes through its members or the item's tags, whichever are fewer. So if items have a hundred tags, each from a family of hundreds, that order takes up to eight times as long. A tagging or a withdrawn implication works out all of each affected item's tags again, so attach many in one call.
+A new rule looks only at the items that have its tags, and a repeated one looks at none. An implication adds only the tags that each item lacks, so declaring implications after you load the items takes about twice as long as declaring them first. To check a family, a new rule goes through its members or the item's tags, whichever are fewer. So if items have a hundred tags, each from a family of hundreds, declaring the rules last takes up to eight times as long. A tagging or a withdrawn implication works out all of each affected item's tags again, so attach many in one call.
 
 An edit, a preview or an undo looks only at its own items, once any query has found them. An edit follows the implications of each of their direct tags separately, so an item with 10,000 direct tags that all lie on one chain takes 3 s.
 

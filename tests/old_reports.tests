@@ -99,7 +99,15 @@ test "a saved report still goes out of date" {
 test "a report that was saved with no stamps is undone as it stands" {
   var issues = tracker()
   issues.rename_tag("bug", "defect")
-  saved = json.decode<Saved>(`{"report":[[1,{"lost":["urgent"],"gained":["defect"]}]]}`)
+
+  // Both were written before a Change had a stamp.
+  old_json = `{"report":[[1,{"lost":["urgent"],"gained":["defect"]}]]}`
+  old_bytes: List<u8> = [
+    129, 80, 45, 98, 1, 130, 223, 83, 15, 145, 97, 70, 100, 101, 102, 101, 99, 116, 97, 70, 117,
+    114, 103, 101, 110, 116,
+  ]
+  saved = each(json.try_decode<Saved>(old_json), bytes.try_decode<Saved>(old_bytes))
+    else panic("an old report still opens")
   issues.undo(json.decode<Saved>(json.encode(saved)).report)
   expect issues.direct_tags(1) == ["open", "urgent"]
 }
