@@ -1,6 +1,7 @@
 import tagged { Collection, Conflict }
+import ./helpers { status_conflict }
 
-fn tracker() -> Collection<Int> {
+fn open_and_wontfix() -> Collection<Int> {
   var issues = Collection<Int>.new()
   issues.exclude("status", ["open", "closed"])
   issues.imply("wontfix", "closed")
@@ -9,12 +10,8 @@ fn tracker() -> Collection<Int> {
   issues
 }
 
-fn status_conflict(item: Int) -> Conflict<Int> {
-  Conflict { item, family: "status", first: "closed", second: "open" }
-}
-
 test "a tagging that clashes, directly or by implication, is refused whole" {
-  var issues = tracker()
+  var issues = open_and_wontfix()
   tag = each("closed", "wontfix")
   issues.tag(1, ["urgent", tag]) catch e {
     expect e == status_conflict(1)
@@ -26,27 +23,27 @@ test "a tagging that clashes, directly or by implication, is refused whole" {
 }
 
 test "a refused tagging doesn't add its item" {
-  var issues = tracker()
+  var issues = open_and_wontfix()
   expect issues.set_tags(3, ["open", "closed"]) fails Conflict { item: 3, .. }
   expect issues.tag(3, ["open", "wontfix"]) fails Conflict { item: 3, .. }
   expect not issues.has(3)
 }
 
 test "set_tags swaps a tag for one that excludes it" {
-  var issues = tracker()
+  var issues = open_and_wontfix()
   issues.set_tags(1, ["closed", "bug"])
   expect issues.tags(1) == ["bug", "closed"]
 }
 
 test "one member of a family may be supported twice" {
-  var issues = tracker()
+  var issues = open_and_wontfix()
   issues.tag(2, ["closed", "closed"])
   issues.exclude("status", ["closed", "closed"])
   expect issues.tags(2) == ["closed", "idea", "wontfix"]
 }
 
 test "an implication that clashes is refused, and changes no item" {
-  var issues = tracker()
+  var issues = open_and_wontfix()
   issues.tag(0, ["bug"])
   issues.tag(7, ["bug", "open"])
   expect issues.imply("bug", "wontfix") fails Conflict { item: 1, family: "status", .. }
@@ -54,7 +51,7 @@ test "an implication that clashes is refused, and changes no item" {
 }
 
 test "a refused implication names the least key in its way, in whatever order items came" {
-  var issues = tracker()
+  var issues = open_and_wontfix()
   keys: List<Int> = each([-5, 3, 10], [10, 3, -5], [3, -5, 10])
   for key in keys { issues.tag(key, ["stale", "open"]) }
   issues.tag(-9, ["stale"])
@@ -71,19 +68,19 @@ test "the least Text key is the first in the order of bytes" {
 }
 
 test "an implication is checked against items that have its tag by implication" {
-  var issues = tracker()
+  var issues = open_and_wontfix()
   expect issues.imply("closed", "open") fails Conflict { item: 2, .. }
 }
 
 test "a contradictory tag can be declared while no item has it, but never attached" {
-  var issues = tracker()
+  var issues = open_and_wontfix()
   issues.imply("limbo", "open")
   issues.imply("limbo", "closed")
   expect issues.tag(3, ["limbo"]) fails Conflict { item: 3, .. }
 }
 
 test "a family that an item already breaks is refused" {
-  var issues = tracker()
+  var issues = open_and_wontfix()
   expect issues.exclude("kind", ["task", "idea", "closed"]) fails Conflict {
     item: 2,
     family: "kind",
@@ -102,14 +99,14 @@ test "a family that an item already breaks is refused" {
 }
 
 test "families that share a tag stay apart" {
-  var issues = tracker()
+  var issues = open_and_wontfix()
   issues.exclude("visibility", ["open", "secret"])
   issues.tag(2, ["secret"])
   expect issues.tag(1, ["secret"]) fails Conflict { item: 1, family: "visibility", .. }
 }
 
 test "a tag that leaves its family excludes nothing" {
-  var issues = tracker()
+  var issues = open_and_wontfix()
   expect not issues.remove_from_family("kind", "open")
   expect issues.remove_from_family("status", "open")
   issues.tag(1, ["closed"])

@@ -4,6 +4,7 @@
 
 import random
 import tagged { Collection, Conflict, Edit, OutOfDate, Query, Refusal, Report, Selection }
+import ./helpers { Row, rows }
 import ./saving { reloaded }
 
 // There are few of each, so that steps often meet.
@@ -312,9 +313,6 @@ type Request { choice: Choice, drop: List<Tag>, move_to: List<Tag>, attach: List
 // An undo's number picks one of the earlier reports.
 type Action = step(Step) | edit_items(Request) | undo(u8)
 
-// An item's key, the direct tags that it lost, and those that it gained.
-type Row = (Int, List<Text>, List<Text>)
-
 fn Model.excludes(self, one: Tag, other: Tag) -> Bool {
   one != other
     and Family.all.any(family => @members.has((family, one)) and @members.has((family, other)))
@@ -365,10 +363,6 @@ fn Model.rows_since(self, before: Model) -> List<Row> {
 
 fn names_at(pairs: Set<(Int, Tag)>, key: Int) -> List<Text> {
   names(Tag.all.filter(tag => pairs.has((key, tag))))
-}
-
-fn rows(report: Report<Int>) -> List<Row> {
-  report.map((key, change) => (key, change.lost, change.gained))
 }
 
 fn Choice.selection(self) -> Selection<Int> {

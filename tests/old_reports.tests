@@ -8,7 +8,7 @@ import ./saving { reloaded }
 
 data Saved is Json, Bytes { report: Report<Int> }
 
-fn tracker() -> Collection<Int> {
+fn two_open_issues() -> Collection<Int> {
   var issues = Collection<Int>.new()
   issues.exclude("status", ["open", "closed"])
   issues.tag(1, ["bug", "open"])
@@ -30,7 +30,7 @@ test "an undo after a merge doesn't take away a tag that the item had before" {
 }
 
 test "an undo after a rename doesn't bring back the old name" {
-  var issues = tracker()
+  var issues = two_open_issues()
   report = move(edit issues, [1], "closed")
   issues.rename_tag("open", "active")
   expect issues.undo(report) fails OutOfDate { tag: "open" }
@@ -48,7 +48,7 @@ test "an undo after a rename doesn't bring back the old name" {
 }
 
 test "a rename of other tags, or one that's refused or changes nothing, leaves a report good" {
-  var issues = tracker()
+  var issues = two_open_issues()
   report = move(edit issues, [1], "closed")
   issues.rename_tag("bug", "defect")
   issues.rename_tag("closed", "closed")
@@ -59,7 +59,7 @@ test "a rename of other tags, or one that's refused or changes nothing, leaves a
 }
 
 test "a preview's report and an undo's go out of date too" {
-  var issues = tracker()
+  var issues = two_open_issues()
   foreseen = issues.preview(:keys([1]), Edit { move_to: ["closed"] })
   undone = issues.undo(move(edit issues, [1], "closed"))
   issues.rename_tag("closed", "done")
@@ -67,7 +67,7 @@ test "a preview's report and an undo's go out of date too" {
 }
 
 test "a removed item's tags put a report out of date, until they're trimmed from it" {
-  var issues = tracker()
+  var issues = two_open_issues()
   var report = issues.edit_items(:keys([1, 2]), Edit { drop: ["bug", "docs"] })
   issues.remove(1)
   issues.tag(3, ["bug"])
@@ -78,7 +78,7 @@ test "a removed item's tags put a report out of date, until they're trimmed from
 }
 
 test "a saved report still goes out of date" {
-  var issues = tracker()
+  var issues = two_open_issues()
   issues.rename_tag("closed", "done")
   saved = Saved { report: move(edit issues, [1], "done") }
   issues.rename_tag("open", "active")
@@ -97,7 +97,7 @@ test "a saved report still goes out of date" {
 }
 
 test "a report that was saved with no stamps is undone as it stands" {
-  var issues = tracker()
+  var issues = two_open_issues()
   issues.rename_tag("bug", "defect")
 
   // Both were written before a Change had a stamp.
@@ -135,7 +135,7 @@ test "an undo passes over a new item that reuses a key, but not one that was ret
 }
 
 test "a report that was saved, trimmed or joined to another still passes over a new item" {
-  var issues = tracker()
+  var issues = two_open_issues()
   saved = json.encode(Saved { report: move(edit issues, [1, 2], "closed") })
   for key in 1..=2 {
     issues.remove(key)
@@ -149,7 +149,7 @@ test "a report that was saved, trimmed or joined to another still passes over a 
 }
 
 test "a saved report, and one that's written by hand, can be undone in a reloaded collection" {
-  var rng = random.new(each(0..5)), issues = tracker()
+  var rng = random.new(each(0..5)), issues = two_open_issues()
   issues.remove(2)
   issues.tag(2, ["docs", "open"])
   issues.rename_tag("open", "active")

@@ -1,6 +1,7 @@
 // Renaming a tag, and merging two.
 
 import tagged { Collection, Conflict }
+import ./helpers { expect_same, expect_same_rules }
 
 fn pets() -> Collection<Int> {
   var photos = Collection<Int>.new()
@@ -23,22 +24,6 @@ fn keys_with(photos: Collection<Int>, tag: Text) -> List<Int> { photos.search(:t
 
 fn members(photos: Collection<Int>, family: Text) -> List<Text> {
   photos.family_members().filter(pair => pair.0 == family).map(pair => pair.1)
-}
-
-fn expect_same_rules(photos: Collection<Int>, other: Collection<Int>) {
-  expect photos.implications() == other.implications()
-  expect photos.family_members() == other.family_members()
-}
-
-fn expect_same(photos: Collection<Int>, other: Collection<Int>) {
-  expect_same_rules(photos, other)
-  everything = other.search(:all_of([]))
-  expect photos.search(:all_of([])) == everything
-  for key in everything.keys {
-    expect photos.direct_tags(key) == other.direct_tags(key) and photos.tags(key) == other.tags(key)
-  }
-
-  for tag, _ in everything.counts { expect photos.search(:tag(tag)) == other.search(:tag(tag)) }
 }
 
 test "an unused name replaces the old one everywhere, and renaming back undoes that" {
