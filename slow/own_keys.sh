@@ -2,14 +2,7 @@
 # Releases a user's program that makes each change and a search with key types of its own, and has
 # claims that rest on the package's. Run it from the package's folder.
 set -eu
-
-package=$PWD
-work=$(mktemp -d)
-trap 'rm -rf "$work"' EXIT
-cd "$work"
-stet new user tool empty > /dev/null
-cd user
-stet add "$package" me/tagged
+. test/set_up_user
 
 cat > src/main.stet <<'END'
 import me/tagged { Collection, Edit }

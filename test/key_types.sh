@@ -1,14 +1,7 @@
 #!/bin/sh
 # Releases a user's program that makes every call with each kind of key, and has no claims.
 set -eu
-
-package=$PWD
-work=$(mktemp -d)
-trap 'rm -rf "$work"' EXIT
-cd "$work"
-stet new user tool empty > /dev/null
-cd user
-stet add "$package" me/tagged
+. test/set_up_user
 
 cat > src/main.stet <<'END'
 import me/tagged { Collection, Edit, Query }

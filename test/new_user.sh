@@ -1,17 +1,9 @@
 #!/bin/sh
 # Adds the package to a new project, as README.md says to, and checks what its user is told.
 set -eu
-
-package=$PWD
-work=$(mktemp -d)
-trap 'rm -rf "$work"' EXIT
-cd "$work"
-stet new user tool empty > /dev/null
-cd user
+. test/set_up_user
 
 # README.md explains this line. A new guard, or another such loop, has to be looked into.
-stet add "$package" me/tagged > added.txt
-cat added.txt
 grep -qF 'has 1 call of `panic` and 1 loop that may not terminate. Its claims' added.txt
 
 for example in $(seq "$(grep -c '^```stet$' "$package/README.md")"); do

@@ -2,14 +2,7 @@
 # Releases a user's program that has to be proved to end and never to panic, and makes each change
 # and a search. The package's own proof of that can pass while an importer's fails.
 set -eu
-
-package=$PWD
-work=$(mktemp -d)
-trap 'rm -rf "$work"' EXIT
-cd "$work"
-stet new user tool empty > /dev/null
-cd user
-stet add "$package" me/tagged
+. test/set_up_user
 
 cat > src/main.stet <<'END'
 must terminate
