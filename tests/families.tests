@@ -72,6 +72,31 @@ test "an implication is checked against items that have its tag by implication" 
   expect issues.imply("closed", "open") fails Conflict { item: 2, .. }
 }
 
+// The sizes lie on both sides of the limit at which `may_exclude` leaves it to the full check.
+test "an implication that brings tags of many families is refused for the one that clashes" {
+  var orders = Collection<Int>.new()
+  parts = each(16, 17, 40)
+  for n in 1..=parts {
+    orders.imply("kit", "part {n}")
+    orders.exclude("stock {n}", ["part {n}", "no part {n}"])
+  }
+
+  orders.tag(1, ["order"])
+  orders.tag(2, ["order", "no part 9"])
+  expect orders.imply("order", "kit") fails Conflict {
+    item: 2,
+    family: "stock 9",
+    first: "no part 9",
+    second: "part 9",
+  }
+
+  expect orders.tags(1) == ["order"]
+  orders.untag(2, "no part 9")
+  orders.imply("order", "kit")
+  counts = orders.search(:tag("kit")).counts
+  expect counts.size == parts + 2 and counts.all((_, count) => count == 2)
+}
+
 test "a contradictory tag can be declared while no item has it, but never attached" {
   var issues = open_and_wontfix()
   issues.imply("limbo", "open")

@@ -4,6 +4,7 @@ import bytes { Bytes }
 import json { Json }
 import random
 import tagged { Change, Collection, Conflict, Edit, OutOfDate, Report, Stamp }
+import ./helpers { rows }
 import ./saving { reloaded }
 
 data Saved is Json, Bytes { report: Report<Int> }
@@ -174,4 +175,37 @@ test "a stamp reads back from its text, and not from a damaged one" (renames: u3
   }
 
   for text in ["", "1", "1/", "/1", "-1/0", "0/-1", "1/2/3"] { expect Stamp.read(text) is none }
+}
+
+test "a copy notices what came before it was made, and not the original's later renames" {
+  var issues = two_open_issues()
+  report = move(edit issues, [1, 2], "closed")
+  issues.remove(2)
+  issues.tag(2, ["closed"])
+  var copied = copy issues
+  issues.rename_tag("open", "active")
+  expect issues.undo(report) fails OutOfDate { tag: "open" }
+  expect rows(copied.undo(report)) == [(1, ["closed"], ["open"])]
+  expect copied.tags(2) == ["closed"]
+}
+
+test "another collection's renames can refuse a report, until its stamps are blanked" {
+  var issues = two_open_issues(), other = Collection<Int>.new()
+  var report = move(edit issues, [1], "closed")
+  other.tag(1, ["done"])
+  other.rename_tag("done", "closed")
+  expect other.undo(report) fails OutOfDate { tag: "closed" }
+  report[1].stamp = Stamp.blank()
+  expect rows(other.undo(report)) == [(1, ["closed"], ["open"])]
+}
+
+test "a stamp counts real renames and removals, and not retaggings" {
+  var issues = two_open_issues()
+  issues.rename_tag("bug", "defect")
+  issues.remove(2)
+  issues.remove(9)
+  report = move(edit issues, [1], "closed")
+  expect "{report[1].stamp}" == "1/1" and "{Stamp.blank()}" == "blank"
+  issues.set_tags(1, [])
+  expect rows(issues.undo(report)) == [(1, [], ["open"])]
 }

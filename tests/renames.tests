@@ -178,3 +178,38 @@ test "a refused merge names the least key in its way, whichever name it has" {
   expect photos.rename_tag(one, other)
   expect photos.tag(7, [other]) fails Conflict { item: 7, .. }
 }
+
+test "merging a tag into a broader one can make a cycle" {
+  var photos = Collection<Int>.new()
+  photos.imply("terrier", "dog")
+  photos.imply("dog", "animal")
+  photos.tag(1, ["terrier"])
+  photos.tag(2, ["animal", "fish"])
+  expect photos.rename_tag("terrier", "animal")
+  expect photos.implications() == [("animal", "dog"), ("dog", "animal")]
+  expect photos.tags(2) == ["animal", "dog", "fish"]
+
+  expect photos.remove_implication("animal", "dog")
+  expect photos.tags(1) == ["animal"] and photos.tags(2) == ["animal", "fish"]
+}
+
+test "merging a tag into a broader one can make its sibling unusable" {
+  var photos = Collection<Int>.new()
+  photos.imply("terrier", "dog")
+  photos.imply("beagle", "dog")
+  photos.exclude("breed", ["terrier", "beagle"])
+  photos.tag(1, ["terrier"])
+  expect photos.rename_tag("terrier", "dog")
+  expect members(photos, "breed") == ["beagle", "dog"]
+  expect photos.tag(2, ["beagle"]) fails Conflict {
+    item: 2,
+    family: "breed",
+    first: "beagle",
+    second: "dog",
+  }
+
+  expect not photos.has(2)
+  expect photos.remove_from_family("breed", "dog")
+  photos.tag(2, ["beagle"])
+  expect photos.tags(2) == ["beagle", "dog"]
+}
