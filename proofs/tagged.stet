@@ -1,27 +1,5 @@
 part of tagged
 
-// Whether everything that this collection was told, `whole` was told too.
-pub spec fn Collection.is_part_of(self, whole: Collection<K>) -> Bool {
-  (every key: K {
-    if @has(key) { whole.has(key) }
-  })
-    and (every key: K {
-      every tag: Text {
-        if @has_direct_tag(key, tag) { whole.has_direct_tag(key, tag) }
-      }
-    })
-    and (every one: Text {
-      every other: Text {
-        if @has_implication(one, other) { whole.has_implication(one, other) }
-      }
-    })
-    and every family: Text {
-      every tag: Text {
-        if @has_member(family, tag) { whole.has_member(family, tag) }
-      }
-    }
-}
-
 // An item has no tag in a part of a collection that it lacks in the whole.
 pub proof fn part_has_fewer_tags<K: Key + Ordered + Copy + Owned>(
   partial: Collection<K>,
@@ -203,24 +181,6 @@ pub proof fn detached_tag_would_clash<K: Key + Ordered + Copy + Owned>(
   rules = collection.implied
   implying.less_supports_less(rules, [tag], rules, [tag] + request.move_to)
   implying.less_supports_less(rules, request.move_to, rules, [tag] + request.move_to)
-}
-
-// Whether a report has the stamps of one that's given now.
-pub spec fn Collection.is_fresh(self, report: Report<K>) -> Bool { is_stamped(report, @stamp()) }
-
-// Whether every rename and removal that `earlier` could notice, this can too.
-pub spec fn Collection.remembers(self, earlier: Collection<K>) -> Bool {
-  earlier.renames.count <= @renames.count
-    and earlier.items.removals <= @items.removals
-    and (every tag: Text { earlier.renames.latest(tag) <= @renames.latest(tag) })
-    and every key: K {
-      earlier.items.removals_before(key) <= @items.removals_before(key)
-    }
-}
-
-// Whether there have been fewer renames, and fewer removals, than an Int can count.
-pub spec fn Collection.has_room_to_count(self) -> Bool {
-  @renames.count < Int.max_value() and @items.removals < Int.max_value()
 }
 
 // Nothing has happened since a fresh report.
@@ -407,23 +367,6 @@ proof fn renamed_items_have_no_clash<K: Key + Ordered + Copy + Owned>(
   }
 
   claim every _, item in items.by_key { is_consistent(families, item.tags) }
-}
-
-// Whether there are the same items as before, with each of two tags in the other's place.
-pub spec fn Collection.has_swapped_tags(
-  self,
-  before: Collection<K>,
-  one: Text,
-  other: Text,
-) -> Bool {
-  every key: K {
-    @has(key) == before.has(key)
-      and @has_tag(key, one) == before.has_tag(key, other)
-      and @has_tag(key, other) == before.has_tag(key, one)
-      and every tag: Text {
-        tag == one or tag == other or @has_tag(key, tag) == before.has_tag(key, tag)
-      }
-  }
 }
 
 // An unused name brings an item no tag but itself, and no clash.
