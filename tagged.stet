@@ -5,13 +5,15 @@
 // with a Conflict, or a Refusal that lists them, and then nothing changes.
 //
 // This file is the interface. Each feature's workings, and the spec functions that its claims use,
-// are in collection/.
+// are in collection/, and its lemmas are in proofs/collection/.
 
 pub module
 
-part collection/common, collection/editing, collection/renaming, collection/rules
-part collection/undoing
-part proofs/tagged
+part collection/common, proofs/collection/common
+part collection/editing, proofs/collection/editing
+part collection/renaming, proofs/collection/renaming
+part collection/rules, proofs/collection/rules
+part collection/undoing, proofs/collection/undoing
 
 // These also cover a call that's added later. proved.stet rules out the one explicit panic.
 must only panic explicitly

@@ -1,0 +1,57 @@
+// Lemmas about new implications.
+
+part of tagged
+
+// An item that has a tag already has all that it leads to, and so has room for it.
+proof fn held_tag_brings_nothing<K: Key + Ordered + Copy + Owned>(
+  collection: Collection<K>,
+  held: Text,
+) {
+  claim every key: K {
+    if collection.has_tag(key, held) {
+      collection.has_room_for(key, held) and every tag: Text {
+        if is_supported(collection.implied, [held], tag) { collection.has_tag(key, tag) }
+      }
+    }
+  } by {
+    if collection.has_tag(key, held) {
+      rules = collection.implied
+      implying.support_carries_over(rules, [held], rules, collection.items.by_key[key].direct)
+    }
+  }
+}
+
+// After a new implication, each item has just the tags that are now supported, and no clash.
+proof fn implied_items_are_as_foreseen<K: Key + Ordered + Copy + Owned>(
+  before: Collection<K>,
+  items: Items<K>,
+  rules: Implications,
+  affected: [K],
+  tag: Text,
+  implied: Text,
+) {
+  require rules.is_after_adding(before.implied, tag, implied), rules.has(tag, implied)
+  require items.has_gained(before.items, before.implied, affected, implied)
+  require every key in affected { before.has_room_for(key, implied) }
+  require every key: K {
+    affected.has(key) == (before.has_tag(key, tag) and not before.has_tag(key, implied))
+  }
+
+  claim every key, item in items.by_key {
+    is_closure(rules, item.direct, item.tags) and is_consistent(before.families, item.tags)
+  } by {
+    was = before.items.by_key[key]
+    implying.support_is_closed(before.implied, was.direct)
+    if was.tags.has(tag) {
+      held_tag_brings_nothing(before, implied)
+      prove every each: Text {
+        item.tags.has(each) == (was.tags.has(each) or is_supported(before.implied, [implied], each))
+      }
+
+      prove before.has_room_for(key, implied)
+      implying.gains_are_exact(before.implied, rules, tag, implied, item.direct)
+    } else {
+      implying.unreached_change_is_harmless(before.implied, rules, tag, item.direct, item.tags)
+    }
+  }
+}
