@@ -375,30 +375,10 @@ pub fn Collection.remove_implication(edit self, tag: Text, implied: Text) -> ign
   claim @implied.is_after_removing(old @implied, tag, implied)
 
   if not @implied.has(tag, implied) { return false }
+  affected = @items.keys_with(tag)
   @implied.remove(tag, implied)
-
-  // Only the items that have `tag` need to be refreshed.
-  prove every _, item in @items.by_key {
-    if not item.tags.has(tag) { is_closure(@implied, item.direct, item.tags) }
-  } by {
-    implying.unreached_change_is_harmless(old @implied, @implied, tag, item.direct, item.tags)
-  }
-
-  prove every _, item in @items.by_key {
-    every each: Text {
-      if is_supported(@implied, item.direct, each) { item.tags.has(each) }
-    }
-  } by {
-    implying.less_supports_less(@implied, item.direct, old @implied, item.direct)
-  }
-
-  @items.refresh(@implied, @items.keys_with(tag))
-
-  // No item has gained a tag, so none can have a clash.
-  prove every key, item in @items.by_key {
-    (old @items).by_key.get(key) is some(was) and every each in item.tags { was.tags.has(each) }
-  }
-
+  @items.refresh(@implied, affected)
+  proof refreshed_items_are_as_foreseen(old self, @items, @implied, affected, tag, implied)
   true
 }
 
@@ -424,36 +404,8 @@ pub fn Collection.exclude(edit self, family: Text, tags: [Text]) fails Conflict<
       }
   }
 
-  // Any clash involves a new member, so only their items are checked.
   joining = Set.of(tags).filter(tag => not @families.has(tag, family))
-  for tag in joining {
-    invariant every _, item in @items.by_key {
-      if (any done in joining { not _rest.has(done) and item.tags.has(done) }) {
-        has_one_at_most(@families, family, joining, item.tags)
-      }
-    }
-
-    affected = @items.keys_with(tag)
-    for next, key in affected {
-      invariant every done in affected[..next] {
-        has_one_at_most(@families, family, joining, @items.by_key[done].tags)
-      }
-
-      item = @items.item(key)
-      prove is_closure(@implied, item.direct, item.tags) and item.tags.has(tag)
-      prove joining.has(tag) and not @families.has(tag, family)
-      found = check_family(@implied, @families, item, family, joining, tag)
-      prove if found is some(clash) {
-        every each in [clash.first, clash.second] {
-          @has_tag(key, each) and (tags.has(each) or @families.has(each, family))
-        }
-      }
-
-      if found is some(clash) { fail conflict(key, clash) }
-    }
-  }
-
-  prove every _, item in @items.by_key { has_one_at_most(@families, family, joining, item.tags) }
+  @refuse_family_clashes(family, joining)
   for at, tag in tags {
     invariant every member: Text {
       every name: Text {

@@ -27,6 +27,49 @@ inline fn Collection.refuse_implied_clashes(self, keys: [K], implied: Text) fail
   }
 }
 
+// Fails for an item that would have two tags of a family once these new members had joined it.
+inline fn Collection.refuse_family_clashes(self, family: Text, joining: Set<Text>)
+    fails Conflict<K> {
+  spec is_ready = every tag in joining { not @families.has(tag, family) }
+
+  claim if is_ready and succeeds {
+    every _, item in @items.by_key { has_one_at_most(@families, family, joining, item.tags) }
+  }
+
+  claim if fails Conflict(refusal) {
+    if is_ready {
+      refusal.family == family
+        and refusal.first < refusal.second
+        and every tag in [refusal.first, refusal.second] {
+          @has_tag(refusal.item, tag) and (joining.has(tag) or @families.has(tag, family))
+        }
+    }
+  }
+
+  // Any clash involves a new member, so only their items are checked.
+  for tag in joining {
+    invariant every _, item in @items.by_key {
+      if is_ready and (any done in joining { not _rest.has(done) and item.tags.has(done) }) {
+        has_one_at_most(@families, family, joining, item.tags)
+      }
+    }
+
+    keys = @items.keys_with(tag)
+    for at, key in keys {
+      invariant if is_ready {
+        every done in keys[..at] {
+          has_one_at_most(@families, family, joining, @items.by_key[done].tags)
+        }
+      }
+
+      item = @items.item(key)
+      prove is_closure(@implied, item.direct, item.tags) and item.tags.has(tag)
+      found = check_family(@implied, @families, item, family, joining, tag)
+      if found is some(clash) { fail conflict(key, clash) }
+    }
+  }
+}
+
 // The terms of the claims.
 
 // Whether an item could be given a tag, and all that it implies, with no two tags in one family.

@@ -1,4 +1,4 @@
-// Lemmas about new implications.
+// Lemmas about declaring and withdrawing implications.
 
 part of tagged
 
@@ -50,6 +50,33 @@ proof fn implied_items_are_as_foreseen<K: Key + Ordered + Copy + Owned>(
 
       prove before.has_room_for(key, implied)
       implying.gains_are_exact(before.implied, rules, tag, implied, item.direct)
+    } else {
+      implying.unreached_change_is_harmless(before.implied, rules, tag, item.direct, item.tags)
+    }
+  }
+}
+
+// After an implication is withdrawn, each item has just the tags that are now supported. None has
+// gained a tag, so none has a clash.
+proof fn refreshed_items_are_as_foreseen<K: Key + Ordered + Copy + Owned>(
+  before: Collection<K>,
+  items: Items<K>,
+  rules: Implications,
+  affected: [K],
+  tag: Text,
+  implied: Text,
+) {
+  require rules.is_after_removing(before.implied, tag, implied)
+  require items.is_refreshed(before.items, rules, affected)
+  require every key: K { affected.has(key) == before.has_tag(key, tag) }
+
+  claim every key, item in items.by_key {
+    is_closure(rules, item.direct, item.tags) and is_consistent(before.families, item.tags)
+  } by {
+    was = before.items.by_key[key]
+    if was.tags.has(tag) {
+      implying.less_supports_less(rules, was.direct, before.implied, was.direct)
+      prove every each in item.tags { was.tags.has(each) }
     } else {
       implying.unreached_change_is_harmless(before.implied, rules, tag, item.direct, item.tags)
     }
