@@ -83,30 +83,30 @@ pub fn find_change(
 }
 
 // Returns the least tag that a report lists and a later rename has had, if there is one.
-pub fn find_outdated<K: Key>(report: Report<K>, renames: Renames) -> Text? {
+pub fn find_out_of_date<K: Key>(report: Report<K>, renames: Renames) -> Text? {
   claim if result is some(least) {
-    any _, change in report { is_outdated(change, renames, least) }
+    any _, change in report { is_out_of_date(change, renames, least) }
   }
 
   claim every _, change in report {
     every tag: Text {
-      if is_outdated(change, renames, tag) { result is some(least) and least <= tag }
+      if is_out_of_date(change, renames, tag) { result is some(least) and least <= tag }
     }
   }
 
   var least: Text? = none
   for _, change in report {
-    tag = change.least_outdated(renames) else continue
+    tag = change.least_out_of_date(renames) else continue
     if least is not some(other) or tag < other { least = tag }
   }
 
   least
 }
 
-fn Change.least_outdated(self, renames: Renames) -> Text? {
-  claim if result is some(least) { is_outdated(self, renames, least) }
+fn Change.least_out_of_date(self, renames: Renames) -> Text? {
+  claim if result is some(least) { is_out_of_date(self, renames, least) }
   claim every tag: Text {
-    if is_outdated(self, renames, tag) { result is some(least) and least <= tag }
+    if is_out_of_date(self, renames, tag) { result is some(least) and least <= tag }
   }
 
   (@lost + @gained).filter(tag => @stamp.is_before_rename(renames.latest(tag))).min()
@@ -129,7 +129,7 @@ pub spec fn is_stamped<K: Key>(report: Report<K>, stamp: Stamp) -> Bool {
 }
 
 // Whether a change lists a tag that a later rename has had as either name.
-pub spec fn is_outdated(change: Change, renames: Renames, tag: Text) -> Bool {
+pub spec fn is_out_of_date(change: Change, renames: Renames, tag: Text) -> Bool {
   (change.lost.has(tag) or change.gained.has(tag))
     and change.stamp.is_before_rename(renames.latest(tag))
 }

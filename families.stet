@@ -112,7 +112,7 @@ pub fn has_rival_on_joining(
     result != has_one_at_most(families, family, joining, tags)
   }
 
-  has_member(families, family, tags)
+  includes_member(families, family, tags)
     or if joining.size < tags.size {
       joining.any(other => other != tag and tags.has(other))
     } else {
@@ -135,11 +135,13 @@ pub fn may_exclude(families: Families, tags: Set<Text>, gained: Set<Text>) -> Bo
 
   // With many families to go through, it would cost more than the full check that it saves.
   gained.count(tag => families.has_links(tag)) > 16 or gained.any(tag => {
-    families.get(tag) is some(names) and names.any(family => has_member(families, family, tags))
+    families.get(tag) is some(names)
+      and names.any(family => includes_member(families, family, tags))
   })
 }
 
-fn has_member(families: Families, family: Text, tags: Set<Text>) -> Bool {
+// Returns whether any of these tags is in a family.
+fn includes_member(families: Families, family: Text, tags: Set<Text>) -> Bool {
   claim result == any tag in tags { families.has(tag, family) }
 
   families.sources(family) is some(members) and tags.has_any(members)

@@ -132,6 +132,23 @@ pub spec fn is_supported(implications: Implications, direct: [Text], tag: Text) 
   any steps: Steps { is_within(implications, direct, tag, steps) }
 }
 
+spec data Steps { count: Int }
+
+// Whether `tag` is one of the direct tags, or a chain of at most this many implications leads to it
+// from one.
+spec fn is_within(implications: Implications, direct: [Text], tag: Text, steps: Steps) -> Bool {
+  decreases max(steps.count, 0)
+
+  if direct.has(tag) { return true }
+
+  // No real text is this long. Without the test, the proofs fail in a program that imports these.
+  if tag.size > Size.max_items() { return false }
+  steps.count > 0 and any from: Text {
+    implications.has(from, tag)
+      and is_within(implications, direct, from, Steps { count: steps.count - 1 })
+  }
+}
+
 // Whether `after` has just the implications of `before`, with the new name for the old one, and
 // without any between the two.
 pub spec fn is_renamed(
@@ -170,20 +187,4 @@ pub spec fn is_supported_after_rename(
   tag != old_name
     and (is_supported(implications, direct, tag)
       or (has_either and is_supported(implications, [old_name, new_name], tag)))
-}
-
-spec data Steps { count: Int }
-
-// The same, for a chain of at most this many implications.
-spec fn is_within(implications: Implications, direct: [Text], tag: Text, steps: Steps) -> Bool {
-  decreases max(steps.count, 0)
-
-  if direct.has(tag) { return true }
-
-  // No real text is this long. Without the test, the proofs fail in a program that imports these.
-  if tag.size > Size.max_items() { return false }
-  steps.count > 0 and any from: Text {
-    implications.has(from, tag)
-      and is_within(implications, direct, from, Steps { count: steps.count - 1 })
-  }
 }

@@ -24,7 +24,7 @@ pub type Items<K: Key + Ordered + Copy + Owned> {
   index: Index<K>,
   pub readonly removals: Tally,
 }
-  // The index is never out of date.
+  // The index always agrees with the items.
   claim every tag: Text {
     every key: K { @index.has(tag, key) == @has_tag(key, tag) }
   }
@@ -187,7 +187,7 @@ pub fn Items.matching(self, query: Query) -> List<K> {
 pub fn Items.keys_with(self, tag: Str) -> List<K> {
   claim every key: K { result.has(key) == @has_tag(key, tag) }
   claim every i in 0..result.size {
-    every j in 0..i { result[j] <= result[i] }
+    every j in 0..i { result[j] < result[i] }
   }
 
   if @index.get(tag) is some(keys) { keys.keys().sorted() } else { [] }

@@ -2,24 +2,24 @@
 
 // A name whose last link is removed is dropped, so that tags which come and go leave nothing
 // behind.
-pub type Relation<V: Key + Copy + Owned> { links: Map<Text, Set<V>> }
+pub type Relation<V: Key + Copy + Owned> { by_name: Map<Text, Set<V>> }
 
 pub fn Relation.new() -> Relation<V> {
   claim every name: Text {
     every value: V { not result.has(name, value) }
   }
 
-  Relation { links: Map() }
+  Relation { by_name: Map() }
 }
 
 pub fn Relation.has(self, name: Str, value: read V) -> Bool {
-  @links.get(name) is some(values) and values.has(value)
+  @by_name.get(name) is some(values) and values.has(value)
 }
 
 pub fn Relation.has_links(self, name: Str) -> Bool {
   claim result == any value: V { @has(name, value) }
 
-  values = @links.get(name) else return false
+  values = @by_name.get(name) else return false
 
   // An importer's proof needs to be shown a value.
   prove values.is_empty() or @has(name, values.key_at(0))
@@ -27,12 +27,12 @@ pub fn Relation.has_links(self, name: Str) -> Bool {
 }
 
 // Returns the values that a name is linked to, or none if it has no links.
-pub fn Relation.get(self, name: Str) -> read Set<V>? { try @links.get(name) }
+pub fn Relation.get(self, name: Str) -> read Set<V>? { try @by_name.get(name) }
 
 pub fn Relation.add(edit self, name: Str, value: read V) {
   claim @is_after_adding(old self, name, value)
 
-  @links.get_or_insert(name, Set()).add(value)
+  @by_name.get_or_insert(name, Set()).add(value)
 }
 
 // Removes a link, and returns whether there was one.
@@ -40,9 +40,9 @@ pub fn Relation.remove(edit self, name: Str, value: read V) -> ignorable Bool {
   claim result == (old self).has(name, value)
   claim @is_after_removing(old self, name, value)
 
-  edit values = @links.get(name) else return false
+  edit values = @by_name.get(name) else return false
   was_linked = values.swap_remove(value)
-  if values.is_empty() { @links.swap_remove(name) }
+  if values.is_empty() { @by_name.swap_remove(name) }
   was_linked
 }
 
@@ -50,8 +50,8 @@ pub fn Relation.remove(edit self, name: Str, value: read V) -> ignorable Bool {
 pub fn Relation.rename(edit self, old_name: Str, new_name: Str) {
   claim @is_after_renaming(old self, old_name, new_name)
 
-  values = @links.swap_remove(old_name) else return
-  @links.get_or_insert(new_name, Set()).add_all(values)
+  values = @by_name.swap_remove(old_name) else return
+  @by_name.get_or_insert(new_name, Set()).add_all(values)
 }
 
 // Links each of these names to a new value in place of an old one.
@@ -66,7 +66,7 @@ pub fn Relation.replace(edit self, names: Set<Text>, old_value: read V, new_valu
       new_value,
     )
 
-    edit values = @links.get_or_insert(name, Set())
+    edit values = @by_name.get_or_insert(name, Set())
     values.swap_remove(old_value)
     values.add(new_value)
   }
@@ -81,7 +81,7 @@ pub fn Relation.pairs(self) -> List<(Text, V)> {
   claim result.all_distinct(pair => pair)
 
   var pairs = List<(Text, V)>()
-  for name, values in @links {
+  for name, values in @by_name {
     invariant every from: Text {
       every to: V {
         pairs.has((from, to)) == (@has(from, to) and not _rest.has(from))

@@ -6,7 +6,7 @@ test "a name is dropped with its last link" {
   expect not relation.remove("a", 1)
   expect relation.pairs() == [("a", 2)]
   expect relation.remove("a", 2)
-  expect relation.links.is_empty()
+  expect relation.by_name.is_empty()
 }
 
 test "a renamed name's links join those of the new name" {
@@ -15,5 +15,5 @@ test "a renamed name's links join those of the new name" {
   relation.rename("a", "b")
   relation.rename("unused", "c")
   expect relation.pairs().sorted() == [("b", 1), ("b", 2), ("b", 3)]
-  expect relation.links.keys() == ["b"]
+  expect relation.by_name.keys() == ["b"]
 }

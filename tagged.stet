@@ -21,7 +21,8 @@ must terminate
 
 import ./clashes { check_family, check_implication, check_merge }
 import ./edits {
-  detached_among, find_change, find_outdated, is_detached, is_difference, is_outdated, is_stamped,
+  detached_among, find_change, find_out_of_date, is_detached, is_difference, is_out_of_date,
+  is_stamped,
 }
 import ./families {
   Clash, Families, excludes, find_clash, is_consistent, is_consistent_with, has_one_at_most,
@@ -287,7 +288,7 @@ pub fn Collection.preview(self, selection: Selection<K>, request: Edit) -> Repor
 
   claim if succeeds { is_stamped(result, @stamp()) }
   claim if succeeds {
-    every key, _ in result { @is_clash_free(@direct_after(result, key)) }
+    every key, _ in result { @is_clash_free(@direct_with_changes(result, key)) }
   }
 
   claim if fails Refusal(refusal) {
@@ -330,7 +331,7 @@ pub fn Collection.undo(edit self, report: Report<K>) -> ignorable Report<K>
     }
   }
 
-  if find_outdated(report, @renames) is some(tag) { fail OutOfDate { tag } }
+  if find_out_of_date(report, @renames) is some(tag) { fail OutOfDate { tag } }
   reversal = @reversal_of(report)
   proof report_gives_same_tags(self, reversal, key => @direct_after_undo(report, key))
   @refuse_clashes(reversal)

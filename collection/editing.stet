@@ -38,11 +38,13 @@ fn Collection.changes_for(self, selection: Selection<K>, request: Edit) -> Repor
 // Fails if these changes would leave any item with two tags of one family.
 inline fn Collection.refuse_clashes(self, report: Report<K>) fails Refusal<K> {
   claim if succeeds {
-    every key, _ in report { @is_clash_free(@direct_after(report, key)) }
+    every key, _ in report { @is_clash_free(@direct_with_changes(report, key)) }
   }
 
   claim if fails Refusal(refusal) {
-    if is_ascending(report) { @is_refusal(refusal, key => @direct_after(report, key)) }
+    if is_ascending(report) {
+      @is_refusal(refusal, key => @direct_with_changes(report, key))
+    }
   }
 
   var conflicts = List<Conflict<K>>()
@@ -51,19 +53,19 @@ inline fn Collection.refuse_clashes(self, report: Report<K>) fails Refusal<K> {
       @has(each.item)
         and report.has(each.item)
         and not _rest.has(each.item)
-        and @is_clash(each, @direct_after(report, each.item))
+        and @is_clash(each, @direct_with_changes(report, each.item))
     }
 
     invariant every done, _ in report {
       _rest.has(done)
-        or @is_clash_free(@direct_after(report, done))
+        or @is_clash_free(@direct_with_changes(report, done))
         or any each in conflicts { each.item == done }
     }
 
     invariant if is_ascending(report) { conflicts.strictly_sorted((a, b) => a.item < b.item) }
 
     direct = change.applied_to(@items.item(key).direct)
-    proof implying.same_tags_support_same(@implied, direct, @direct_after(report, key))
+    proof implying.same_tags_support_same(@implied, direct, @direct_with_changes(report, key))
     if find_clash(@families, closure(@implied, direct)) is some(clash) {
       conflicts.push(conflict(key, clash))
     }
@@ -87,10 +89,15 @@ pub spec fn Collection.direct_after_edit(
     + request.attach
 }
 
-// The direct tags that making a report's changes would leave an item with.
-pub spec fn Collection.direct_after(self, report: Report<K>, key: K) -> [Text] {
+// The direct tags that an item would have once a report's changes were made, and not undone.
+pub spec fn Collection.direct_with_changes(self, report: Report<K>, key: K) -> [Text] {
   change = report.get(key) else return @direct_list(key)
   @direct_list(key).filter(tag => not change.lost.has(tag)) + change.gained
+}
+
+// The earlier name of `direct_with_changes`. It's only kept because users' claims may have it.
+pub spec fn Collection.direct_after(self, report: Report<K>, key: K) -> [Text] {
+  @direct_with_changes(report, key)
 }
 
 // Whether the rules and the keys are as they were, and each item has just these direct tags.

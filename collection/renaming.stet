@@ -14,7 +14,7 @@ fn Collection.is_in_use(self, tag: Text) -> Bool {
 fn Collection.affected_by_rename(self, old_name: Text, new_name: Text) -> List<K> {
   claim every key: K { result.has(key) == @is_affected(key, old_name, new_name) }
   claim every i in 0..result.size {
-    every j in 0..i { result[j] <= result[i] }
+    every j in 0..i { result[j] < result[i] }
   }
 
   if not @items.any_has_tag(new_name) or not @brings_more(old_name, new_name) {

@@ -58,7 +58,7 @@ pub spec fn Collection.direct_after_undo(self, report: Report<K>, key: K) -> [Te
 
 // Whether a report lists, for any item, a tag that a later rename has had as either name.
 pub spec fn Collection.is_out_of_date(self, report: Report<K>, tag: Text) -> Bool {
-  any _, change in report { is_outdated(change, @renames, tag) }
+  any _, change in report { is_out_of_date(change, @renames, tag) }
 }
 
 // Whether a report has the stamps of one that's given now.

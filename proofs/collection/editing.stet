@@ -12,12 +12,12 @@ proof fn report_gives_same_tags<K: Key + Ordered + Copy + Owned>(
 
   // This follows from the line above for any real text, but `direct` could give any list at all.
   require every key: K {
-    every tag in direct(key) { collection.direct_after(report, key).has(tag) }
+    every tag in direct(key) { collection.direct_with_changes(report, key).has(tag) }
   }
 
   claim every key: K {
     every tag: Text {
-      is_supported(collection.implied, collection.direct_after(report, key), tag)
+      is_supported(collection.implied, collection.direct_with_changes(report, key), tag)
         == is_supported(collection.implied, direct(key), tag)
     }
   } by {
@@ -25,7 +25,7 @@ proof fn report_gives_same_tags<K: Key + Ordered + Copy + Owned>(
 
     implying.same_tags_support_same(
       collection.implied,
-      collection.direct_after(report, key),
+      collection.direct_with_changes(report, key),
       direct(key),
     )
   }
@@ -37,7 +37,10 @@ proof fn changes_leave_no_clash<K: Key + Ordered + Copy + Owned>(
   items: Items<K>,
   report: Report<K>,
 ) {
-  require every key, _ in report { before.is_clash_free(before.direct_after(report, key)) }
+  require every key, _ in report {
+    before.is_clash_free(before.direct_with_changes(report, key))
+  }
+
   require every key, change in report {
     items.has_changed(before.items, before.implied, key, change)
   }
@@ -45,12 +48,12 @@ proof fn changes_leave_no_clash<K: Key + Ordered + Copy + Owned>(
   claim every key, _ in report {
     items.by_key.get(key) is some(item) and is_consistent(before.families, item.tags)
   } by {
-    prove every tag in items.by_key[key].direct { before.direct_after(report, key).has(tag) }
+    prove every tag in items.by_key[key].direct { before.direct_with_changes(report, key).has(tag) }
 
     implying.same_tags_support_same(
       before.implied,
       items.by_key[key].direct,
-      before.direct_after(report, key),
+      before.direct_with_changes(report, key),
     )
   }
 }
