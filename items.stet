@@ -12,11 +12,7 @@ import ./stamps { Tally, one_more }
 pub data Item {
   direct: List<Text>,
   tags: Set<Text>,
-  removals_before: Tally = 0,  // How many items had been removed when `put` added this one.
-}
-
-pub fn Item.new(implications: Implications, take direct: List<Text>) -> Item {
-  Item { tags: closure(implications, direct), direct }
+  removals_before: Tally,  // How many items had been removed when this one was added.
 }
 
 pub type Items<K: Key + Ordered + Copy + Owned> {
@@ -55,11 +51,12 @@ fn item_in<K: Key>(by_key: Map<K, Item>, key: K) -> edit Item {
   by_key.get(key) else panic("the index has a key with no item")
 }
 
-// Adds an item, or gives its tags to the one with this key.
-pub fn Items.put(edit self, key: K, take item: Item) {
+// Gives an item these direct tags, where `tags` has them and all that they imply. It adds the item
+// if it's new.
+pub fn Items.put(edit self, key: K, take direct: List<Text>, take tags: Set<Text>) {
   claim @by_key.get(key) is some(stored)
-    and identical(stored.direct, old item.direct)
-    and identical(stored.tags, old item.tags)
+    and identical(stored.direct, old direct)
+    and identical(stored.tags, old tags)
 
   claim every other: K {
     other == key or identical(@by_key.get(other), (old @by_key).get(other))
@@ -67,8 +64,14 @@ pub fn Items.put(edit self, key: K, take item: Item) {
 
   edit stored =
     @by_key.get_or_insert(key, Item { direct: [], tags: Set(), removals_before: @removals })
-  reindex(edit @index, key, stored.tags, item.tags)
-  stored = Item { ..item, removals_before: stored.removals_before }
+  reindex(edit @index, key, stored.tags, tags)
+  stored = Item { direct, tags, removals_before: stored.removals_before }
+}
+
+// Gives an item these direct tags, and works out what they imply.
+pub fn Items.retag(edit self, implications: Implications, key: K, take direct: List<Text>) {
+  tags = closure(implications, direct)
+  @put(key, direct, tags)
 }
 
 pub fn Items.remove(edit self, key: K) -> Bool {
@@ -107,7 +110,7 @@ pub inline fn Items.refresh(edit self, implications: Implications, keys: [K]) {
   for at, key in keys {
     invariant @is_refreshed(old self, implications, keys[..at])
 
-    @put(key, Item(implications, @item(key).direct))
+    @retag(implications, key, @item(key).direct)
   }
 }
 
@@ -131,7 +134,7 @@ pub inline fn Items.apply(edit self, implications: Implications, report: Report<
       }
     }
 
-    @put(key, Item(implications, change.applied_to(@item(key).direct)))
+    @retag(implications, key, change.applied_to(@item(key).direct))
   }
 }
 
@@ -148,7 +151,7 @@ pub inline fn Items.rename(
   for at, key in keys {
     invariant @is_renamed(old self, implications, keys[..at], old_name, new_name)
 
-    @put(key, Item(implications, renamed_tags(@item(key).direct, old_name, new_name)))
+    @retag(implications, key, renamed_tags(@item(key).direct, old_name, new_name))
   }
 }
 

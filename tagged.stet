@@ -30,7 +30,7 @@ import ./families {
 }
 import ./found
 import ./implications as implying { Implications, closure, is_closure, is_supported }
-import ./items { Item, Items }
+import ./items { Items }
 import ./names { has_renamed_tags }
 import ./query
 import ./stamps { Renames, one_more }
@@ -216,10 +216,11 @@ pub fn Collection.set_tags(edit self, key: K, tags: [Text]) fails Conflict<K> {
   claim if fails { identical(self, old self) }
   claim if fails Conflict(refusal) { refusal.item == key and @is_clash(refusal, tags) }
 
-  item = Item(@implied, Set.of(tags).into_list())
-  proof implying.less_supports_less(@implied, item.direct, @implied, tags)
-  if find_clash(@families, item.tags) is some(clash) { fail conflict(key, clash) }
-  @items.put(key, item)
+  direct = Set.of(tags).into_list()
+  reached = closure(@implied, direct)
+  proof implying.less_supports_less(@implied, direct, @implied, tags)
+  if find_clash(@families, reached) is some(clash) { fail conflict(key, clash) }
+  @items.put(key, direct, reached)
 }
 
 // Detaches a direct tag, and returns whether it was one. The item keeps the tag if another of its
@@ -234,7 +235,7 @@ pub fn Collection.untag(edit self, key: K, tag: Text) -> ignorable Bool {
   if not @has_direct_tag(key, tag) { return false }
   direct = @items.by_key[key].direct.filter(other => other != tag)
   proof implying.less_supports_less(@implied, direct, @implied, @items.by_key[key].direct)
-  @items.put(key, Item(@implied, direct))
+  @items.retag(@implied, key, direct)
   true
 }
 
