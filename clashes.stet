@@ -1,31 +1,34 @@
-// Checks an item against a new rule or a merge.
+// Checks an item against a new implication, a family's new members or a merge.
 //
-// Which of several clashes is found depends on the order of the item's tags. As they're stored,
-// that depends on whether the item came before the implications or after. So each check first tries
-// to rule a clash out, and only looks for one among tags that it has worked out afresh.
+// Each check has the same two steps:
+// 1. It asks whether the item may clash, by its stored tags. That's the cheaper step, and most
+//    items end there.
+// 2. It finds the clash to name, among tags that it has worked out afresh. Which of several it
+//    finds depends on their order, and the stored order depends on whether the item came before the
+//    implications or after.
 
 import ./families {
-  Clash, Families, find_clash, find_clash_on_joining, find_clash_on_merging, has_one_at_most,
-  has_rival_on_joining, is_consistent, is_consistent_after_rename, is_consistent_with,
-  is_member_after_rename, may_exclude, would_be_in,
+  Clash, Families, find_clash, find_clash_on_joining, find_clash_on_merging, has_clash_on_merging,
+  has_one_at_most, has_rival_on_joining, is_consistent, is_consistent_after_rename,
+  is_consistent_with, is_member_after_rename, may_exclude, would_be_in,
 }
 import ./implications { Implications, closure, closure_beyond, is_closure, support_is_closed }
 import ./items { Item }
 
-// Returns a clash that an item would have if it gained `implied`. `reached` has all that that leads
-// to, and `is_possible` says that those don't clash among themselves.
+// Returns a clash that an item would have if it gained `implied`. `reached` has that tag and all
+// that it leads to, and `reached_has_clash` says whether two of those exclude each other.
 pub fn check_implication(
   implications: Implications,
   families: Families,
   item: Item,
   implied: Text,
   reached: Set<Text>,
-  is_possible: Bool,
+  reached_has_clash: Bool,
 ) -> Clash? {
   spec is_ready = is_closure(implications, item.direct, item.tags)
     and is_consistent(families, item.tags)
     and is_closure(implications, [implied], reached)
-    and is_possible == is_consistent(families, reached)
+    and reached_has_clash != is_consistent(families, reached)
 
   claim if is_ready and result is none { is_consistent_with(families, item.tags, reached) }
   claim if is_ready and result is some(clash) {
@@ -35,9 +38,14 @@ pub fn check_implication(
   }
 
   proof support_is_closed(implications, item.direct)
+
+  // The item's own tags don't clash. So unless the reached ones do, a clash is between a tag that
+  // it has and one that it gains, which are often far fewer than those reached.
   gained = closure_beyond(implications, item.tags, implied)
-  if is_possible and not may_exclude(families, item.tags, gained) { return none }
-  find_clash(families, tags_afresh(implications, item).union(reached))
+  may_clash = reached_has_clash or may_exclude(families, item.tags, gained)
+  if not may_clash { return none }
+  tags = tags_afresh(implications, item).union(reached)
+  find_clash(families, tags)
 }
 
 // Returns a clash that an item would have once `joining` had been added to a family. The item has
@@ -64,11 +72,14 @@ pub fn check_family(
       }
   }
 
-  if not has_rival_on_joining(families, family, joining, tag, item.tags) { return none }
-  find_clash_on_joining(families, family, joining, tags_afresh(implications, item))
+  // The item has one of the joining tags, so any other tag of the family makes a clash.
+  may_clash = has_rival_on_joining(families, family, joining, tag, item.tags)
+  if not may_clash { return none }
+  tags = tags_afresh(implications, item)
+  find_clash_on_joining(families, family, joining, tags)
 }
 
-// Returns a clash that an item would have once two names were merged. `gained` has both, and all
+// Returns a clash that an item would have once two names were merged. `reached` has both, and all
 // that they lead to.
 pub fn check_merge(
   implications: Implications,
@@ -76,33 +87,38 @@ pub fn check_merge(
   item: Item,
   old_name: Text,
   new_name: Text,
-  gained: Set<Text>,
+  reached: Set<Text>,
 ) -> Clash? {
   spec is_ready = is_closure(implications, item.direct, item.tags)
     and old_name != new_name
-    and gained.has(old_name)
-    and gained.has(new_name)
+    and reached.has(old_name)
+    and reached.has(new_name)
 
   claim if is_ready and result is none {
     is_consistent_after_rename(
       families,
       old_name,
       new_name,
-      tag => item.tags.has(tag) or gained.has(tag),
+      tag => item.tags.has(tag) or reached.has(tag),
     )
   }
 
   claim if is_ready and result is some(clash) {
     clash.first < clash.second and every tag in [clash.first, clash.second] {
-      (item.tags.has(tag) or gained.has(tag))
+      (item.tags.has(tag) or reached.has(tag))
         and is_member_after_rename(families, old_name, new_name, clash.family, tag)
     }
   }
 
-  _ = try find_clash_on_merging(families, old_name, new_name, item.tags.union(gained))
-  find_clash_on_merging(families, old_name, new_name, tags_afresh(implications, item).union(gained))
+  // Whether there's a clash doesn't depend on the order of the tags. So the stored ones will do,
+  // which saves following the item's implications.
+  may_clash = has_clash_on_merging(families, old_name, new_name, item.tags.union(reached))
+  if not may_clash { return none }
+  tags = tags_afresh(implications, item).union(reached)
+  find_clash_on_merging(families, old_name, new_name, tags)
 }
 
+// Returns an item's tags in the order that tagging it again would give them.
 fn tags_afresh(implications: Implications, item: Item) -> Set<Text> {
   claim if is_closure(implications, item.direct, item.tags) {
     every tag: Text { result.has(tag) == item.tags.has(tag) }

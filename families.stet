@@ -21,7 +21,8 @@ fn Clash.new(family: Str, one: Text, other: Text) -> Clash {
   }
 }
 
-// Returns two of these tags that exclude each other, if there are any.
+// Returns two of these tags that exclude each other, if there are any. If there are several such
+// pairs, the set's order decides which.
 pub fn find_clash(families: Families, tags: Set<Text>) -> Clash? {
   claim (result is none) == is_consistent(families, tags)
   claim if result is some(clash) {
@@ -120,6 +121,11 @@ pub fn has_rival_on_joining(
     }
 }
 
+// Looking up one gained tag's family can take a pass over the item's tags, and the full check costs
+// several passes. So `may_exclude` leaves it to that check if there are more than this many to look
+// up. The number is a rough one, and changes only the speed.
+const max_lookups = 16
+
 // Returns false only if none of an item's tags shares a family with one that it would gain. It's
 // quick however many tags the item has, unless those families are large too.
 pub fn may_exclude(families: Families, tags: Set<Text>, gained: Set<Text>) -> Bool {
@@ -133,8 +139,8 @@ pub fn may_exclude(families: Families, tags: Set<Text>, gained: Set<Text>) -> Bo
     }
   }
 
-  // With many families to go through, it would cost more than the full check that it saves.
-  gained.count(tag => families.has_links(tag)) > 16 or gained.any(tag => {
+  if gained.count(tag => families.has_links(tag)) > max_lookups { return true }
+  gained.any(tag => {
     families.get(tag) is some(names)
       and names.any(family => includes_member(families, family, tags))
   })
@@ -147,8 +153,38 @@ fn includes_member(families: Families, family: Text, tags: Set<Text>) -> Bool {
   families.sources(family) is some(members) and tags.has_any(members)
 }
 
+// Returns whether these tags would clash once two of them were merged. They would if two of the
+// others do, or if one of the others shares a family with either name.
+pub fn has_clash_on_merging(
+  families: Families,
+  old_name: Text,
+  new_name: Text,
+  tags: Set<Text>,
+) -> Bool {
+  claim if not result {
+    is_consistent_after_rename(families, old_name, new_name, tag => tags.has(tag))
+  }
+
+  others = tags.filter(tag => tag != old_name and tag != new_name)
+  find_clash(families, others) is not none
+    or shares_family(families, old_name, others)
+    or shares_family(families, new_name, others)
+}
+
+fn shares_family(families: Families, tag: Text, others: Set<Text>) -> Bool {
+  claim if not result {
+    every other in others {
+      every family: Text {
+        not (families.has(tag, family) and families.has(other, family))
+      }
+    }
+  }
+
+  own = families.get(tag) else return false
+  others.any(other => families.get(other) is some(names) and names.has_any(own))
+}
+
 // Returns a clash that these tags, which include both names, would have once the two were merged.
-// The merged tag is in the families of both, but can't clash with itself.
 pub fn find_clash_on_merging(
   families: Families,
   old_name: Text,
@@ -167,6 +203,8 @@ pub fn find_clash_on_merging(
     is_consistent_after_rename(families, old_name, new_name, tag => tags.has(tag))
   }
 
+  // The merged tag is in the families of both names, but can't clash with itself. So each name is
+  // tried without the other.
   if find_clash(families, tags.filter(tag => tag != old_name)) is some(clash) { return clash }
   clash = try find_clash(families, tags.filter(tag => tag != new_name))
   Clash(

@@ -9,6 +9,9 @@ import ./names { has_renamed_tags }
 pub type Implications = Links
 
 // Returns the given tags, and all those that they lead to by any number of implications.
+//
+// The order of the result matters, since it decides which of an item's clashes a refusal names. The
+// given tags come first, and then it always follows the latest tag that it hasn't yet followed.
 pub fn closure(implications: Implications, direct: [Text]) -> Set<Text> {
   claim is_closure(implications, direct, result)
 
@@ -54,6 +57,10 @@ pub fn closure(implications: Implications, direct: [Text]) -> Set<Text> {
 
 // Returns the tags that an item would gain along with `first`. It stops at those that the item has,
 // since it has all that they lead to.
+//
+// No clash is ever named by this order, which only shows in that of a search's `counts`. So the
+// result is its own queue, and a new implication needn't make a list for each item as `closure`
+// does.
 pub fn closure_beyond(implications: Implications, held: Set<Text>, first: Text) -> Set<Text> {
   claim if is_closed(implications, held) {
     every tag: Text {

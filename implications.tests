@@ -1,3 +1,12 @@
+test "closure follows the latest tag first, which decides the clash that a refusal names" {
+  var implications = Implications.new()
+  for (tag, implied) in [("a", "b"), ("a", "c"), ("b", "from b"), ("c", "from c")] {
+    implications.add(tag, implied)
+  }
+
+  expect closure(implications, ["a"]).keys() == ["a", "b", "c", "from c", "from b"]
+}
+
 // Returns what these implications become when "old" is renamed to "new".
 fn after_renaming(pairs: [(Text, Text)]) -> List<(Text, Text)> {
   var implications = Implications.new()

@@ -60,7 +60,7 @@ inline fn Collection.refuse_rename_clashes(self, keys: [K], old_name: Text, new_
   // An item that has either name gains what the other one implies. That may be many tags, so
   // they're only worked out if there's such an item.
   if keys.is_empty() { return }
-  gained = closure(@implied, [old_name, new_name])
+  reached = closure(@implied, [old_name, new_name])
   proof implying.support_is_closed(@implied, [old_name, new_name])
   for at, key in keys {
     invariant if is_ready {
@@ -71,13 +71,13 @@ inline fn Collection.refuse_rename_clashes(self, keys: [K], old_name: Text, new_
 
     // Without this, the search for a proof is slow.
     prove if is_ready {
-      gained.has(old_name) and gained.has(new_name) and every tag: Text {
+      reached.has(old_name) and reached.has(new_name) and every tag: Text {
         @has_tag_after_rename(key, old_name, new_name, tag)
-          == (tag != old_name and (item.tags.has(tag) or gained.has(tag)))
+          == (tag != old_name and (item.tags.has(tag) or reached.has(tag)))
       }
     }
 
-    found = check_merge(@implied, @families, item, old_name, new_name, gained)
+    found = check_merge(@implied, @families, item, old_name, new_name, reached)
     if found is some(clash) { fail conflict(key, clash) }
   }
 }

@@ -17,12 +17,17 @@ inline fn Collection.refuse_implied_clashes(self, keys: [K], implied: Text) fail
   // `implied` may lead to many tags, so they're only worked out if an item would gain them.
   if keys.is_empty() { return }
   reached = closure(@implied, [implied])
+
+  // Only a tag that's in a family can clash, so most implications needn't look at any item.
   if not reached.any(tag => @families.has_links(tag)) { return }
-  is_possible = find_clash(@families, reached) is none
+
+  // This is the same for every item, so it's only worked out once.
+  reached_has_clash = find_clash(@families, reached) is not none
   for at, key in keys {
     invariant every done in keys[..at] { @has_room_for(done, implied) }
 
-    found = check_implication(@implied, @families, @items.item(key), implied, reached, is_possible)
+    item = @items.item(key)
+    found = check_implication(@implied, @families, item, implied, reached, reached_has_clash)
     if found is some(clash) { fail conflict(key, clash) }
   }
 }
