@@ -10,7 +10,7 @@
 import ./families {
   Clash, Families, find_clash, find_clash_on_joining, find_clash_on_merging, has_clash_on_merging,
   has_one_at_most, has_rival_on_joining, is_consistent, is_consistent_after_rename,
-  is_consistent_with, is_member_after_rename, may_exclude, would_be_in,
+  is_member_after_rename, may_exclude, would_be_in,
 }
 import ./implications { Implications, closure, closure_beyond, is_closure, support_is_closed }
 import ./items { Item }
@@ -26,11 +26,14 @@ pub fn check_implication(
   reached_has_clash: Bool,
 ) -> Clash? {
   spec is_ready = is_closure(implications, item.direct, item.tags)
-    and is_consistent(families, item.tags)
+    and is_consistent(families, tag => item.tags.has(tag))
     and is_closure(implications, [implied], reached)
-    and reached_has_clash != is_consistent(families, reached)
+    and reached_has_clash != is_consistent(families, tag => reached.has(tag))
 
-  claim if is_ready and result is none { is_consistent_with(families, item.tags, reached) }
+  claim if is_ready and result is none {
+    is_consistent(families, tag => item.tags.has(tag) or reached.has(tag))
+  }
+
   claim if is_ready and result is some(clash) {
     clash.first < clash.second and every tag in [clash.first, clash.second] {
       families.has(tag, clash.family) and (item.tags.has(tag) or reached.has(tag))

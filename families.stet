@@ -24,7 +24,7 @@ fn Clash.new(family: Str, one: Text, other: Text) -> Clash {
 // Returns two of these tags that exclude each other, if there are any. If there are several such
 // pairs, the set's order decides which.
 pub fn find_clash(families: Families, tags: Set<Text>) -> Clash? {
-  claim (result is none) == is_consistent(families, tags)
+  claim (result is none) == is_consistent(families, tag => tags.has(tag))
   claim if result is some(clash) {
     clash.first < clash.second
       and tags.has(clash.first)
@@ -265,15 +265,23 @@ pub spec fn excludes(families: Families, one: Text, other: Text) -> Bool {
   one != other and any family: Text { families.has(one, family) and families.has(other, family) }
 }
 
-// Whether no two of these tags are in one family.
-pub spec fn is_consistent(families: Families, tags: Set<Text>) -> Bool {
-  every one in tags {
-    every other in tags {
+// Whether no two of the tags that are held are in one family, where `is_member` takes a family and
+// a tag. Each claim that there's no clash comes down to this.
+spec fn has_no_clash(is_held: fn(Text) -> Bool, is_member: fn(Text, Text) -> Bool) -> Bool {
+  every one: Text {
+    every other: Text {
       every family: Text {
-        if families.has(one, family) and families.has(other, family) { one == other }
+        if is_held(one) and is_held(other) and is_member(family, one) and is_member(family, other) {
+          one == other
+        }
       }
     }
   }
+}
+
+// Whether the tags that are held have no clash in these families.
+pub spec fn is_consistent(families: Families, is_held: fn(Text) -> Bool) -> Bool {
+  has_no_clash(is_held, (family, tag) => families.has(tag, family))
 }
 
 pub spec fn would_be_in(families: Families, family: Text, joining: Set<Text>, tag: Text) -> Bool {
@@ -287,30 +295,10 @@ pub spec fn has_one_at_most(
   joining: Set<Text>,
   tags: Set<Text>,
 ) -> Bool {
-  every one in tags {
-    every other in tags {
-      if would_be_in(families, family, joining, one)
-          and would_be_in(families, family, joining, other) {
-        one == other
-      }
-    }
-  }
-}
-
-// Whether no two tags of these two sets together are in one family.
-pub spec fn is_consistent_with(families: Families, tags: Set<Text>, more: Set<Text>) -> Bool {
-  every one: Text {
-    every other: Text {
-      every family: Text {
-        if (tags.has(one) or more.has(one))
-            and (tags.has(other) or more.has(other))
-            and families.has(one, family)
-            and families.has(other, family) {
-          one == other
-        }
-      }
-    }
-  }
+  has_no_clash(
+    tag => tags.has(tag),
+    (name, tag) => name == family and would_be_in(families, family, joining, tag),
+  )
 }
 
 pub spec fn is_member_after_rename(
@@ -324,23 +312,15 @@ pub spec fn is_member_after_rename(
     and (families.has(tag, family) or (tag == new_name and families.has(old_name, family)))
 }
 
-// Whether no two of the tags that are held would be in one family after a rename.
+// Whether the tags that are held would have no clash in the families that a rename leaves.
 pub spec fn is_consistent_after_rename(
   families: Families,
   old_name: Text,
   new_name: Text,
   is_held: fn(Text) -> Bool,
 ) -> Bool {
-  every one: Text {
-    every other: Text {
-      every family: Text {
-        if is_held(one)
-            and is_held(other)
-            and is_member_after_rename(families, old_name, new_name, family, one)
-            and is_member_after_rename(families, old_name, new_name, family, other) {
-          one == other
-        }
-      }
-    }
-  }
+  has_no_clash(
+    is_held,
+    (family, tag) => is_member_after_rename(families, old_name, new_name, family, tag),
+  )
 }

@@ -180,18 +180,16 @@ pub spec fn is_renamed(
   }
 }
 
-// Whether an item with these direct tags would have `tag` after a rename. It keeps all but the old
-// name, and if it had either name, it gains what both lead to.
-pub spec fn is_supported_after_rename(
+// Whether an item would have `tag` after a rename, given which tags it holds before. It keeps all
+// but the old name, and if it had either name, it gains what both lead to.
+pub spec fn is_held_after_rename(
   implications: Implications,
-  direct: [Text],
+  is_held: fn(Text) -> Bool,
   old_name: Text,
   new_name: Text,
   tag: Text,
 ) -> Bool {
-  has_either =
-    is_supported(implications, direct, old_name) or is_supported(implications, direct, new_name)
+  has_either = is_held(old_name) or is_held(new_name)
   tag != old_name
-    and (is_supported(implications, direct, tag)
-      or (has_either and is_supported(implications, [old_name, new_name], tag)))
+    and (is_held(tag) or (has_either and is_supported(implications, [old_name, new_name], tag)))
 }

@@ -270,6 +270,23 @@ pub spec fn Items.has_same_removals(self, before: Items<K>) -> Bool {
     and every key: K { @removals_before(key) == before.removals_before(key) }
 }
 
+// Whether only these keys' items have changed since `before`, and `is_right` holds of each one's
+// old and new values.
+spec fn Items.changed_only_at(
+  self,
+  before: Items<K>,
+  keys: [K],
+  is_right: fn(Item, Item) -> Bool,
+) -> Bool {
+  every key: K {
+    if keys.has(key) {
+      @by_key.get(key) is some(item) and before.by_key.get(key) is some(was) and is_right(was, item)
+    } else {
+      identical(@by_key.get(key), before.by_key.get(key))
+    }
+  }
+}
+
 // Whether these keys' items have gained all that `implied` leads to, and nothing else has changed
 // since `before`.
 pub spec fn Items.has_gained(
@@ -279,20 +296,14 @@ pub spec fn Items.has_gained(
   keys: [K],
   implied: Text,
 ) -> Bool {
-  every key: K {
-    if keys.has(key) {
-      @by_key.get(key) is some(item)
-        and before.by_key.get(key) is some(was)
-        and item.direct == was.direct
-        and if is_closed(implications, was.tags) {
-          every tag: Text {
-            item.tags.has(tag) == (was.tags.has(tag) or is_supported(implications, [implied], tag))
-          }
+  @changed_only_at(before, keys, (was, item) => {
+    item.direct == was.direct
+      and if is_closed(implications, was.tags) {
+        every tag: Text {
+          item.tags.has(tag) == (was.tags.has(tag) or is_supported(implications, [implied], tag))
         }
-    } else {
-      identical(@by_key.get(key), before.by_key.get(key))
-    }
-  }
+      }
+  })
 }
 
 // Whether these keys' items have just the tags that their direct tags support, and nothing else has
@@ -303,16 +314,9 @@ pub spec fn Items.is_refreshed(
   implications: Implications,
   keys: [K],
 ) -> Bool {
-  every key: K {
-    if keys.has(key) {
-      @by_key.get(key) is some(item)
-        and before.by_key.get(key) is some(was)
-        and item.direct == was.direct
-        and is_closure(implications, item.direct, item.tags)
-    } else {
-      identical(@by_key.get(key), before.by_key.get(key))
-    }
-  }
+  @changed_only_at(before, keys, (was, item) => {
+    item.direct == was.direct and is_closure(implications, item.direct, item.tags)
+  })
 }
 
 // Whether these keys' items have had a direct tag renamed and have just the tags that are now
@@ -325,17 +329,11 @@ pub spec fn Items.is_renamed(
   old_name: Text,
   new_name: Text,
 ) -> Bool {
-  every key: K {
-    if keys.has(key) {
-      @by_key.get(key) is some(item)
-        and before.by_key.get(key) is some(was)
-        and has_renamed_tags(item.direct, was.direct, old_name, new_name)
-        and item.direct.all_distinct(tag => tag)
-        and is_closure(implications, item.direct, item.tags)
-    } else {
-      identical(@by_key.get(key), before.by_key.get(key))
-    }
-  }
+  @changed_only_at(before, keys, (was, item) => {
+    has_renamed_tags(item.direct, was.direct, old_name, new_name)
+      and item.direct.all_distinct(tag => tag)
+      and is_closure(implications, item.direct, item.tags)
+  })
 }
 
 pub spec fn Items.is_selected(self, selection: Selection<K>, key: K) -> Bool {

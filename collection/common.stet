@@ -79,16 +79,5 @@ pub spec fn Collection.is_clash_on_adding(self, refusal: Conflict<K>, added: [Te
 
 // Whether an item with these direct tags would have no two tags of one family.
 pub spec fn Collection.is_clash_free(self, direct: [Text]) -> Bool {
-  every one: Text {
-    every other: Text {
-      every family: Text {
-        if is_supported(@implied, direct, one)
-            and is_supported(@implied, direct, other)
-            and @families.has(one, family)
-            and @families.has(other, family) {
-          one == other
-        }
-      }
-    }
-  }
+  is_consistent(@families, tag => is_supported(@implied, direct, tag))
 }

@@ -91,8 +91,6 @@ pub spec fn Collection.mentions(self, tag: Text) -> Bool {
   }
 }
 
-// Whether an item would have a tag after a rename. It keeps all but the old name, and if it had
-// either name, it gains what both lead to.
 pub spec fn Collection.has_tag_after_rename(
   self,
   key: K,
@@ -100,9 +98,7 @@ pub spec fn Collection.has_tag_after_rename(
   new_name: Text,
   tag: Text,
 ) -> Bool {
-  has_either = @has_tag(key, old_name) or @has_tag(key, new_name)
-  tag != old_name
-    and (@has_tag(key, tag) or (has_either and is_supported(@implied, [old_name, new_name], tag)))
+  implying.is_held_after_rename(@implied, each => @has_tag(key, each), old_name, new_name, tag)
 }
 
 // Whether there are the same items as before, and they and the rules have the new name for the old.

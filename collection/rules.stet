@@ -79,16 +79,5 @@ inline fn Collection.refuse_family_clashes(self, family: Text, joining: Set<Text
 
 // Whether an item could be given a tag, and all that it implies, with no two tags in one family.
 pub spec fn Collection.has_room_for(self, key: K, added: Text) -> Bool {
-  every one: Text {
-    every other: Text {
-      every family: Text {
-        if (@has_tag(key, one) or is_supported(@implied, [added], one))
-            and (@has_tag(key, other) or is_supported(@implied, [added], other))
-            and @families.has(one, family)
-            and @families.has(other, family) {
-          one == other
-        }
-      }
-    }
-  }
+  is_consistent(@families, tag => @has_tag(key, tag) or is_supported(@implied, [added], tag))
 }

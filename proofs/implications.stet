@@ -360,14 +360,25 @@ pub proof fn rename_supports_as_foreseen(
   }
 
   claim every tag: Text {
-    is_supported(after, new_direct, tag)
-      == is_supported_after_rename(before, direct, old_name, new_name, tag)
+    is_supported(after, new_direct, tag) == is_held_after_rename(
+      before,
+      each => is_supported(before, direct, each),
+      old_name,
+      new_name,
+      tag,
+    )
   }
 
   prove every steps: Steps {
     every tag: Text {
       if is_within(after, new_direct, tag, steps) {
-        is_supported_after_rename(before, direct, old_name, new_name, tag)
+        is_held_after_rename(
+          before,
+          each => is_supported(before, direct, each),
+          old_name,
+          new_name,
+          tag,
+        )
       }
     }
   } by {
@@ -393,7 +404,13 @@ proof fn renamed_chain_is_foreseen(
   require has_renamed_tags(new_direct, direct, old_name, new_name)
   claim every tag: Text {
     if is_within(after, new_direct, tag, steps) {
-      is_supported_after_rename(before, direct, old_name, new_name, tag)
+      is_held_after_rename(
+        before,
+        each => is_supported(before, direct, each),
+        old_name,
+        new_name,
+        tag,
+      )
     }
   }
 

@@ -38,7 +38,8 @@ proof fn implied_items_are_as_foreseen<K: Key + Ordered + Copy + Owned>(
   }
 
   claim every key, item in items.by_key {
-    is_closure(rules, item.direct, item.tags) and is_consistent(before.families, item.tags)
+    is_closure(rules, item.direct, item.tags)
+      and is_consistent(before.families, each => item.tags.has(each))
   } by {
     was = before.items.by_key[key]
     implying.support_is_closed(before.implied, was.direct)
@@ -71,7 +72,8 @@ proof fn refreshed_items_are_as_foreseen<K: Key + Ordered + Copy + Owned>(
   require every key: K { affected.has(key) == before.has_tag(key, tag) }
 
   claim every key, item in items.by_key {
-    is_closure(rules, item.direct, item.tags) and is_consistent(before.families, item.tags)
+    is_closure(rules, item.direct, item.tags)
+      and is_consistent(before.families, each => item.tags.has(each))
   } by {
     was = before.items.by_key[key]
     if was.tags.has(tag) {
