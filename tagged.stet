@@ -418,6 +418,8 @@ pub fn Collection.exclude(edit self, family: Text, tags: [Text]) fails Conflict<
 
     @families.add(tag, family)
   }
+
+  proof new_members_leave_no_clash(old self, @families, family, joining)
 }
 
 // Takes a tag out of a family, and returns whether it was in it.

@@ -1,4 +1,4 @@
-// Lemmas about declaring and withdrawing implications.
+// Lemmas about implications and families.
 
 part of tagged
 
@@ -83,4 +83,26 @@ proof fn refreshed_items_are_as_foreseen<K: Key + Ordered + Copy + Owned>(
       implying.unreached_change_is_harmless(before.implied, rules, tag, item.direct, item.tags)
     }
   }
+}
+
+// Items that had room for a family's new members have no clash once those have joined it.
+proof fn new_members_leave_no_clash<K: Key + Ordered + Copy + Owned>(
+  before: Collection<K>,
+  families: Families,
+  family: Text,
+  joining: Set<Text>,
+) {
+  require every _, item in before.items.by_key {
+    has_one_at_most(before.families, family, joining, item.tags)
+  }
+
+  require every tag: Text {
+    every name: Text {
+      if families.has(tag, name) {
+        before.families.has(tag, name) or (name == family and joining.has(tag))
+      }
+    }
+  }
+
+  claim every _, item in before.items.by_key { is_consistent(families, tag => item.tags.has(tag)) }
 }
