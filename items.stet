@@ -70,6 +70,14 @@ pub fn Items.put(edit self, key: K, take direct: List<Text>, take tags: Set<Text
 
 // Gives an item these direct tags, and works out what they imply.
 pub fn Items.retag(edit self, implications: Implications, key: K, take direct: List<Text>) {
+  claim @by_key.get(key) is some(stored)
+    and identical(stored.direct, old direct)
+    and is_closure(implications, stored.direct, stored.tags)
+
+  claim every other: K {
+    other == key or identical(@by_key.get(other), (old @by_key).get(other))
+  }
+
   tags = closure(implications, direct)
   @put(key, direct, tags)
 }

@@ -76,6 +76,9 @@ proof fn refreshed_items_are_as_foreseen<K: Key + Ordered + Copy + Owned>(
       and is_consistent(before.families, each => item.tags.has(each))
   } by {
     was = before.items.by_key[key]
+
+    // An importer's proof needs this spelled out.
+    implying.support_is_closed(before.implied, was.direct)
     if was.tags.has(tag) {
       implying.less_supports_less(rules, was.direct, before.implied, was.direct)
       prove every each in item.tags { was.tags.has(each) }
