@@ -9,8 +9,8 @@
 
 import ./families {
   Clash, Families, find_clash, find_clash_on_joining, find_clash_on_merging, has_clash_on_merging,
-  has_one_at_most, has_rival_on_joining, is_consistent, is_consistent_after_rename,
-  is_member_after_rename, may_exclude, would_be_in,
+  has_one_at_most, has_rival_on_joining, is_consistent, is_consistent_where,
+  is_consistent_after_rename, is_member_after_rename, may_exclude, would_be_in,
 }
 import ./implications { Implications, closure, closure_beyond, is_closure, support_is_closed }
 import ./items { Item }
@@ -26,12 +26,12 @@ pub fn check_implication(
   reached_has_clash: Bool,
 ) -> Clash? {
   spec is_ready = is_closure(implications, item.direct, item.tags)
-    and is_consistent(families, tag => item.tags.has(tag))
+    and is_consistent(families, item.tags)
     and is_closure(implications, [implied], reached)
-    and reached_has_clash != is_consistent(families, tag => reached.has(tag))
+    and reached_has_clash != is_consistent(families, reached)
 
   claim if is_ready and result is none {
-    is_consistent(families, tag => item.tags.has(tag) or reached.has(tag))
+    is_consistent_where(families, tag => item.tags.has(tag) or reached.has(tag))
   }
 
   claim if is_ready and result is some(clash) {

@@ -24,7 +24,7 @@ fn Clash.new(family: Str, one: Text, other: Text) -> Clash {
 // Returns two of these tags that exclude each other, if there are any. If there are several such
 // pairs, the set's order decides which.
 pub fn find_clash(families: Families, tags: Set<Text>) -> Clash? {
-  claim (result is none) == is_consistent(families, tag => tags.has(tag))
+  claim (result is none) == is_consistent(families, tags)
   claim if result is some(clash) {
     clash.first < clash.second
       and tags.has(clash.first)
@@ -266,7 +266,7 @@ pub spec fn excludes(families: Families, one: Text, other: Text) -> Bool {
 }
 
 // Whether no two of the tags that are held are in one family, where `is_member` takes a family and
-// a tag. Each claim that there's no clash comes down to this.
+// a tag.
 spec fn has_no_clash(is_held: fn(Text) -> Bool, is_member: fn(Text, Text) -> Bool) -> Bool {
   every one: Text {
     every other: Text {
@@ -280,8 +280,25 @@ spec fn has_no_clash(is_held: fn(Text) -> Bool, is_member: fn(Text, Text) -> Boo
 }
 
 // Whether the tags that are held have no clash in these families.
-pub spec fn is_consistent(families: Families, is_held: fn(Text) -> Bool) -> Bool {
+pub spec fn is_consistent_where(families: Families, is_held: fn(Text) -> Bool) -> Bool {
   has_no_clash(is_held, (family, tag) => families.has(tag, family))
+}
+
+// This is `is_consistent_where` for the tags of a set. It's spelled out because it's in
+// Collection's own claim, which a user's proof is given at every call. In this form the prover only
+// tries the set's tags. With the other, it can't finish the proof in test/strict_user.sh.
+pub spec fn is_consistent(families: Families, tags: Set<Text>) -> Bool {
+  every one in tags {
+    every other in tags {
+      every family: Text {
+        if families.has(one, family) and families.has(other, family) { one == other }
+      }
+    }
+  }
+}
+
+pub proof fn both_forms_agree(families: Families, tags: Set<Text>) {
+  claim is_consistent(families, tags) == is_consistent_where(families, tag => tags.has(tag))
 }
 
 pub spec fn would_be_in(families: Families, family: Text, joining: Set<Text>, tag: Text) -> Bool {

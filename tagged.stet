@@ -25,8 +25,8 @@ import ./edits {
   is_stamped,
 }
 import ./families {
-  Clash, Families, excludes, find_clash, is_consistent, has_one_at_most, is_consistent_after_rename,
-  is_member_after_rename,
+  Clash, Families, excludes, find_clash, is_consistent, is_consistent_where, has_one_at_most,
+  is_consistent_after_rename, is_member_after_rename,
 }
 import ./found
 import ./implications as implying { Implications, closure, is_closure, is_supported }
@@ -54,7 +54,7 @@ pub type Collection<K: Key + Ordered + Copy + Owned> {
   claim every _, item in @items.by_key { is_closure(@implied, item.direct, item.tags) }
 
   // No item has two tags that exclude each other.
-  claim every _, item in @items.by_key { is_consistent(@families, tag => item.tags.has(tag)) }
+  claim every _, item in @items.by_key { is_consistent(@families, item.tags) }
 
   // A tag that's attached twice is kept once.
   claim every _, item in @items.by_key { item.direct.all_distinct(tag => tag) }

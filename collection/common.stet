@@ -79,5 +79,5 @@ pub spec fn Collection.is_clash_on_adding(self, refusal: Conflict<K>, added: [Te
 
 // Whether an item with these direct tags would have no two tags of one family.
 pub spec fn Collection.is_clash_free(self, direct: [Text]) -> Bool {
-  is_consistent(@families, tag => is_supported(@implied, direct, tag))
+  is_consistent_where(@families, tag => is_supported(@implied, direct, tag))
 }

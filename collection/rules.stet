@@ -79,5 +79,5 @@ inline fn Collection.refuse_family_clashes(self, family: Text, joining: Set<Text
 
 // Whether an item could be given a tag, and all that it implies, with no two tags in one family.
 pub spec fn Collection.has_room_for(self, key: K, added: Text) -> Bool {
-  is_consistent(@families, tag => @has_tag(key, tag) or is_supported(@implied, [added], tag))
+  is_consistent_where(@families, tag => @has_tag(key, tag) or is_supported(@implied, [added], tag))
 }

@@ -46,8 +46,7 @@ proof fn changes_leave_no_clash<K: Key + Ordered + Copy + Owned>(
   }
 
   claim every key, _ in report {
-    items.by_key.get(key) is some(item)
-      and is_consistent(before.families, tag => item.tags.has(tag))
+    items.by_key.get(key) is some(item) and is_consistent(before.families, item.tags)
   } by {
     prove every tag in items.by_key[key].direct { before.direct_with_changes(report, key).has(tag) }
 

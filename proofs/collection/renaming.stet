@@ -103,7 +103,7 @@ proof fn renamed_items_have_no_clash<K: Key + Ordered + Copy + Owned>(
     }
   }
 
-  claim every _, item in items.by_key { is_consistent(families, tag => item.tags.has(tag)) }
+  claim every _, item in items.by_key { is_consistent(families, item.tags) }
 }
 
 // An unused name brings an item no tag but itself, and no clash.

@@ -38,8 +38,7 @@ proof fn implied_items_are_as_foreseen<K: Key + Ordered + Copy + Owned>(
   }
 
   claim every key, item in items.by_key {
-    is_closure(rules, item.direct, item.tags)
-      and is_consistent(before.families, each => item.tags.has(each))
+    is_closure(rules, item.direct, item.tags) and is_consistent(before.families, item.tags)
   } by {
     was = before.items.by_key[key]
     implying.support_is_closed(before.implied, was.direct)
@@ -72,8 +71,7 @@ proof fn refreshed_items_are_as_foreseen<K: Key + Ordered + Copy + Owned>(
   require every key: K { affected.has(key) == before.has_tag(key, tag) }
 
   claim every key, item in items.by_key {
-    is_closure(rules, item.direct, item.tags)
-      and is_consistent(before.families, each => item.tags.has(each))
+    is_closure(rules, item.direct, item.tags) and is_consistent(before.families, item.tags)
   } by {
     was = before.items.by_key[key]
 
@@ -107,5 +105,5 @@ proof fn new_members_leave_no_clash<K: Key + Ordered + Copy + Owned>(
     }
   }
 
-  claim every _, item in before.items.by_key { is_consistent(families, tag => item.tags.has(tag)) }
+  claim every _, item in before.items.by_key { is_consistent(families, item.tags) }
 }
