@@ -3,11 +3,11 @@
 part proofs/editing, proofs/renaming, proofs/replay, proofs/undoing
 
 import ./tagged {
-  Collection, Edit, OutOfDate, Query, Refusal, Report, Selection, detached_tag_would_clash,
-  move_leaves_no_clash, own_tags_are_clash_free, implied_is_in_whole, part_has_fewer_tags,
-  part_supports_less, size_is_number_of_keys, new_name_is_kept, renaming_back_restores,
-  unused_name_needs_no_change, swapped_query_matches_same, unused_name_adds_nothing,
-  fresh_report_is_good,
+  Collection, Conflict, Edit, OutOfDate, Query, Refusal, Report, Selection,
+  detached_tag_would_clash, move_leaves_no_clash, own_tags_are_clash_free, implied_is_in_whole,
+  part_has_fewer_tags, part_supports_less, size_is_number_of_keys, new_name_is_kept,
+  renaming_back_restores, unused_name_needs_no_change, swapped_query_matches_same,
+  unused_name_adds_nothing, fresh_report_is_good,
 }
 
 // Each count is the size of the narrowed query.

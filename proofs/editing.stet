@@ -75,6 +75,12 @@ fn edit_and_undo<K: Key + Ordered + Copy + Owned>(
     own_tags_are_clash_free(before, key, collection.direct_after_undo(report, key))
   }
 
+  // Without this, the search for a proof is slow.
+  prove every refused: Conflict<K> {
+    not (collection.has(refused.item)
+      and collection.is_clash(refused, collection.direct_after_undo(report, refused.item)))
+  }
+
   collection.undo(report)
   proof part_has_fewer_tags(collection, before)
   proof part_has_fewer_tags(before, collection)
