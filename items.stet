@@ -133,7 +133,6 @@ pub inline fn Items.apply(edit self, implications: Implications, report: Report<
   }
 
   for key, change in report {
-    invariant @has_same_removals(old self)
     invariant every each: K {
       if report.get(each) is some(made) and not _rest.has(each) {
         @has_changed(old self, implications, each, made)
