@@ -154,7 +154,7 @@ Stet's prover has checked these statements for every collection whose keys are I
 - **Items that come and go leave nothing behind.** It's proved that a removed item is in no search, but not that its memory is freed. Tests check that none of its keys or tags stays in the package's tables. Memory itself was measured by hand: 3,000,000 items came and went, each with a tag of its own and 1,000 at a time, and the program never used more than 2 MB.
 - **Small jobs stay quick in a large collection.** Tests with a time limit check that narrow searches, edits by key, new rules and renames of rare tags don't look at every item. They also check that repeated or unused rules are cheap, that a replay is quick in any order, and that other tags' implications don't slow a rename.
 - **Stamps can be saved and read back,** and a reloaded collection undoes a report as it stands.
-- **Refusals read as shown.** When an item has several clashes, the one that's named doesn't depend on the order of an edit's lists, or on whether the item came before the implications.
+- **Each kind of refusal has the right message.** When an item has several clashes, the one that's named doesn't depend on the order of an edit's lists, or on whether the item came before the implications.
 - **Users' programs can be released.** test/new_user.sh runs and releases each example on this page, and test/key_types.sh releases a program with nine types of key.
 
 The tests also compare the package with a plain model, over generated histories, edits, renames and queries, and across saving and reloading.
@@ -203,7 +203,7 @@ These times were measured by hand. bench/main.stet files a million photos with 8
 | Moving ten to another tag, or undoing that | under 0.1 ms |
 | Moving 200,000 to another tag, or undoing that | 0.7 s |
 | Renaming a tag that ten have | 0.1 ms |
-| Renaming a tag that they all have | 2.5 s |
+| Renaming a tag that they all have | 2 s |
 
 Most calls look only at the items that they concern, but very wide queries and items with very many tags are slow.
 - **A search** looks at the items of its rarest required tag or alternatives, or at every item if it has none, as with a bare `:none_of`. It tests each of them against the query, part by part. So an `:any_of` of 10,000 tags that finds 10,000 items takes 0.4 s, and ten times as many of both take 44 s.
